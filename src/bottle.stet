@@ -1,0 +1,78 @@
+// The bottle: how much soda is in it, how much has been sprayed, and the pressure under its cap.
+
+pub const full_sips = 24
+pub const sips_per_blast = 3
+pub const max_psi = 100
+
+// Pressure changes by less than 1 psi at a time, so it's kept in finer units. Only this module sees
+// those, and every decision is made from the gauge's whole number.
+pub const gas_per_psi = 100
+const max_gas = max_psi * gas_per_psi
+const starting_gas = 10 * gas_per_psi
+
+pub type Sips = Int where 0 <= it <= full_sips
+pub type Psi = Int where 0 <= it <= max_psi
+pub type Gas = Int where 0 <= it <= max_gas
+
+// The speed that a blast adds, in hundredths of a pixel per tick.
+pub type Thrust = Int where 0 <= it <= 120
+
+pub type Bottle { pub readonly sips: Sips, pub readonly sprayed: Sips, gas: Gas }
+  // Every sip is either in the bottle or sprayed.
+  claim @sips + @sprayed == full_sips
+  // The gas comes out of the drink, so an empty bottle has none.
+  claim @sips > 0 or @gas == 0
+
+pub fn Bottle.new() -> Bottle {
+  claim result.sips == full_sips
+
+  Bottle { sips: full_sips, sprayed: 0, gas: starting_gas }
+}
+
+pub fn Bottle.gauge(self) -> Psi { @gas / gas_per_psi }
+
+pub fn Bottle.shake(edit self, gas: Size) {
+  claim @sips == old @sips
+  claim @gauge() >= (old self).gauge()
+  claim if @sips > 0 { @gas == min(old @gas + gas, max_gas) }
+
+  if @sips > 0 { @gas = min(@gas + gas, max_gas) }
+}
+
+pub fn Bottle.settle(edit self, gas: Gas) {
+  claim @sips == old @sips
+  claim @gauge() <= (old self).gauge()
+  claim @gas == max(old @gas - gas, 0)
+
+  @gas = max(@gas - gas, 0)
+}
+
+pub fn thrust_at(reading: Psi) -> Thrust {
+  claim (result == 0) == (reading == 0)
+
+  reading * 6 / 5
+}
+
+pub proof fn more_pressure_pushes_harder(low: Psi, high: Psi) {
+  claim if low < high { thrust_at(low) < thrust_at(high) }
+}
+
+// Loosens the cap for a moment, which lets out some soda and a quarter of the pressure.
+pub fn Bottle.blast(edit self) -> Thrust {
+  claim result == thrust_at((old self).gauge())
+  claim if old @sips == 0 { result == 0 }
+
+  // Thrust is never free, and no soda is lost without any.
+  claim if result > 0 { @sips < old @sips and @gauge() < (old self).gauge() }
+  claim if result == 0 { identical(self, old self) }
+  claim @sips >= old @sips - sips_per_blast
+
+  reading = @gauge()
+  if reading == 0 { return 0 }
+
+  lost = min(sips_per_blast, @sips)
+  @sips -= lost
+  @sprayed += lost
+  @gas = if @sips == 0 { 0 } else { reading * gas_per_psi * 3 / 4 }
+  thrust_at(reading)
+}
