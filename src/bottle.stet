@@ -76,3 +76,37 @@ pub fn Bottle.blast(edit self) -> Thrust {
   @gas = if @sips == 0 { 0 } else { reading * gas_per_psi * 3 / 4 }
   thrust_at(reading)
 }
+
+// The gauge is red from here up.
+pub const eruption_psi = 50
+
+pub fn is_in_the_red(reading: Psi) -> Bool {
+  claim result == (reading >= 50)
+
+  reading >= eruption_psi
+}
+
+// What became of the soda in the end. `sprayed` covers the whole trip.
+pub type Serving {
+  pub readonly delivered: Sips,
+  pub readonly sprayed: Sips,
+  pub readonly has_erupted: Bool,
+}
+  claim @delivered + @sprayed == full_sips
+
+// An eruption takes as many percent of the soda as the gauge reads, rounded up to a whole sip.
+pub fn Bottle.open(self) -> Serving {
+  claim result.has_erupted == is_in_the_red(@gauge())
+  claim if result.has_erupted { result.delivered < @sips } else { result.delivered == @sips }
+
+  has_erupted = is_in_the_red(@gauge())
+  lost = if has_erupted { (@sips * @gauge()).ceil_div(100) } else { 0 }
+  Serving { delivered: @sips - lost, sprayed: @sprayed + lost, has_erupted }
+}
+
+// A dropped bottle sprays all that's left in it.
+pub fn Bottle.spill(edit self) {
+  claim @sips == 0
+
+  (@sips, @sprayed, @gas) = (0, @sprayed + @sips, 0)
+}

@@ -29,3 +29,23 @@ test "the gauge stops at each end" {
   bottle.settle(5 * gas_per_psi)
   expect bottle.gauge() == 0
 }
+
+fn opened(reading: Psi, sips: Sips) -> (Int, Int, Bool) {
+  serving = bottle_at(reading, sips).open()
+  (serving.delivered, serving.sprayed, serving.has_erupted)
+}
+
+test opened {
+  49, 24  => (24, 0, false)
+  50, 24  => (12, 12, true)
+  70, 15  => (4, 20, true)
+  100, 24 => (0, 24, true)
+  50, 1   => (0, 24, true)
+  0, 0    => (0, 24, false)
+}
+
+test "a pressure just short of 50 reads 49, so it doesn't erupt" {
+  var bottle = bottle_at(49)
+  bottle.shake(gas_per_psi - 1)
+  expect bottle.gauge() == 49 and not bottle.open().has_erupted
+}

@@ -1,0 +1,51 @@
+// What the customer pays the courier.
+import ./bottle { Sips }
+
+pub const time_limit_seconds = 60
+const base_cents_per_sip = 10
+
+pub type Seconds = Int where 0 <= it <= time_limit_seconds
+pub type Cents = Size
+
+// Each second to spare adds a cent to what every sip earns.
+pub fn cents_per_sip(seconds_left: Seconds) -> Cents { base_cents_per_sip + seconds_left }
+
+pub fn tip(sips: Sips, seconds_left: Seconds, has_erupted: Bool) -> Cents {
+  claim result == sips * (10 + seconds_left) / if has_erupted { 2 } else { 1 }
+
+  // Any soda at all earns something, and an empty bottle earns nothing.
+  claim (result == 0) == (sips == 0)
+
+  earned = sips * cents_per_sip(seconds_left)
+  if has_erupted { earned / 2 } else { earned }
+}
+
+pub proof fn doing_better_never_pays_less(sips: Sips, seconds: Seconds, has_erupted: Bool) {
+  claim every more: Sips {
+    if more > sips {
+      tip(more, seconds, has_erupted) > tip(sips, seconds, has_erupted)
+    }
+  }
+
+  claim every more: Seconds {
+    if more > seconds {
+      tip(sips, more, has_erupted) >= tip(sips, seconds, has_erupted)
+    }
+  }
+
+  claim tip(sips, seconds, false) >= tip(sips, seconds, true)
+}
+
+pub fn dollars(cents: Cents) -> Text { "${cents / 100}.{(cents % 100).zero_pad(2)}" }
+
+test tip {
+  24, 20, false => 720
+  24, 0, false  => 240
+  7, 15, true   => 87
+  0, 60, false  => 0
+}
+
+test dollars {
+  0   => "$0.00"
+  705 => "$7.05"
+}
