@@ -31,6 +31,8 @@ pub fn Bottle.new() -> Bottle {
 
 pub fn Bottle.gauge(self) -> Psi { @gas / gas_per_psi }
 
+pub spec fn Bottle.is_more_shaken_than(self, other: Bottle) -> Bool { @gas > other.gas }
+
 pub fn Bottle.shake(edit self, gas: Size) {
   claim @sips == old @sips
   claim @gauge() >= (old self).gauge()

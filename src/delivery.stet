@@ -1,0 +1,191 @@
+// One trip across town: the courier, the bottle and the clock, and what each does to the others.
+import ./bottle {
+  Bottle, Serving, Thrust, full_sips, gas_per_psi, is_in_the_red, max_psi, thrust_at,
+}
+import ./courier { Courier, Direction, Motion, body_width }
+import ./tip { Cents, Seconds, time_limit_seconds }
+import ./town { Town, shop_width, street_level }
+
+pub const ticks_per_second = 40
+const time_limit_ticks = time_limit_seconds * ticks_per_second
+
+// These are amounts of gas. Running adds 1.2 psi a second, and standing still takes off 4.
+const shake_per_running_tick = 3
+const settling_per_tick = 10
+const shake_per_landing_speed = 30
+
+// No jump that ends at its own height comes down faster than this.
+const soft_landing_speed = 105
+
+// The cap stays loose for this long, so that a key that repeats doesn't empty the bottle at once.
+const loose_cap_ticks = ticks_per_second / 2
+const ticks_to_climb_back = ticks_per_second * 3 / 2
+const doorstep_width = 8
+
+type Ticks = Int where 0 <= it <= time_limit_ticks
+
+// `in_alley` holds the ticks until the courier is back on a roof.
+pub type Stage = on_roofs | in_alley(Ticks) | served | dropped
+
+pub type Delivery {
+  pub readonly town: Town,
+  pub readonly courier: Courier,
+  pub readonly bottle: Bottle,
+  pub readonly stage: Stage = :on_roofs,
+  pub readonly ticks_left: Ticks = time_limit_ticks,
+  cap_ticks: Ticks = 0,
+}
+  // No trip goes on past the minute.
+  claim @ticks_left > 0 or @stage is :served | :dropped
+  // A bottle that never reached the door has nothing left to deliver.
+  claim if @stage is :dropped { @bottle.sips == 0 }
+
+pub data Receipt { serving: Serving, tip: Cents }
+
+pub fn Delivery.new(take town: Town) -> Delivery {
+  claim result.bottle.sips == full_sips and result.seconds_left() == 60
+
+  Delivery { courier: Courier.standing_at(town, shop_width + 2), bottle: Bottle.new(), town }
+}
+
+pub fn Delivery.seconds_left(self) -> Seconds { @ticks_left.ceil_div(ticks_per_second) }
+pub fn Delivery.is_over(self) -> Bool { @stage is :served | :dropped }
+pub fn Delivery.is_cap_loose(self) -> Bool { @cap_ticks > 0 }
+
+pub fn Delivery.is_on_doorstep(self) -> Bool {
+  @courier.is_on_ground and @courier.column() + body_width >= @town.door() - doorstep_width
+}
+
+pub fn Delivery.run(edit self, direction: Direction) {
+  if @stage is :on_roofs { @courier.run(direction) }
+}
+
+pub fn Delivery.stop(edit self) { @courier.stop() }
+
+pub fn Delivery.jump(edit self) {
+  if @stage is :on_roofs { @courier.jump(@bottle.sips) }
+}
+
+pub fn Delivery.loosen_cap(edit self) -> Thrust {
+  claim result
+    == if old @stage is :on_roofs and not (old self).is_cap_loose() {
+      thrust_at((old @bottle).gauge())
+    } else {
+      0
+    }
+
+  // The courier gets exactly that push, and pays for it in soda.
+  claim @courier.surge == old @courier.surge + result * @courier.facing.sign
+  claim if result > 0 and not (old @courier).has_footing() {
+    @courier.upward_speed == old @courier.upward_speed + result
+  }
+
+  claim (@bottle.sips < old @bottle.sips) == (result > 0)
+  claim if old @bottle.sips == 0 { identical(@courier, old @courier) }
+
+  if @stage is not :on_roofs or @is_cap_loose() { return 0 }
+
+  thrust = @bottle.blast()
+  @courier.boost(thrust, @bottle.sips)
+  if thrust > 0 { @cap_ticks = loose_cap_ticks }
+  thrust
+}
+
+pub fn Delivery.ring_bell(edit self) {
+  claim identical(@bottle, old @bottle) and @ticks_left == old @ticks_left
+
+  if @stage is :on_roofs and @is_on_doorstep() { @stage = :served }
+}
+
+pub fn Delivery.receipt(self) -> Receipt? {
+  claim (result is not none) == @is_over()
+  claim if result is some(receipt) {
+    receipt.serving.delivered + receipt.serving.sprayed == full_sips
+      and receipt.serving.delivered <= @bottle.sips
+      and receipt.serving.has_erupted == is_in_the_red(@bottle.gauge())
+      and receipt.tip
+        == tip.tip(receipt.serving.delivered, @seconds_left(), receipt.serving.has_erupted)
+  }
+
+  if not @is_over() { return none }
+
+  serving = @bottle.open()
+  Receipt { serving, tip: tip.tip(serving.delivered, @seconds_left(), serving.has_erupted) }
+}
+
+// Returns what the courier did, which is nothing while in an alley or once the trip is over.
+pub fn Delivery.tick(edit self) -> Motion? {
+  claim if (old self).is_over() {
+    identical(self, old self)
+  } else {
+    @ticks_left == old @ticks_left - 1 and @is_over() == (@ticks_left == 0)
+  }
+
+  // Shaking alone never costs any soda.
+  claim @bottle.sips == old @bottle.sips or @stage is :dropped
+  claim if result is some(motion) and @stage is not :dropped {
+    follows_motion(old @bottle, @bottle, motion)
+  }
+
+  motion: Motion? = match @stage {
+    :served | :dropped => return none
+    :on_roofs => @move_courier()
+    :in_alley(ticks) => {
+      @climb_back(ticks)
+      none
+    }
+  }
+
+  is_at_door = @is_on_doorstep()
+  @cap_ticks = max(@cap_ticks - 1, 0)
+  @ticks_left -= 1
+  if @ticks_left > 0 { return motion }
+
+  if not is_at_door { @bottle.spill() }
+  @stage = if is_at_door { :served } else { :dropped }
+  motion
+}
+
+spec fn follows_motion(before: Bottle, after: Bottle, motion: Motion) -> Bool {
+  has_risen = after.is_more_shaken_than(before) or after.gauge() == max_psi or after.sips == 0
+  match motion {
+    :ran => has_risen
+    :landed(speed) if speed > soft_landing_speed => has_risen
+    :stood => before.is_more_shaken_than(after) or after.gauge() == 0
+    :landed(_) | :flew => identical(after, before)
+  }
+}
+
+fn Delivery.move_courier(edit self) -> Motion {
+  proved require @stage is :on_roofs
+
+  motion = @courier.step(@town, @bottle.sips)
+  match motion {
+    :stood => @bottle.settle(settling_per_tick)
+    :ran => @bottle.shake(shake_per_running_tick)
+    :landed(speed) => @bottle.shake(landing_shake(speed))
+    :flew => {}
+  }
+
+  if @courier.y == street_level { @stage = :in_alley(ticks_to_climb_back) }
+  motion
+}
+
+pub fn is_hard_landing(speed: Size) -> Bool { speed > soft_landing_speed }
+
+// Any hard landing shows on the gauge, by 1 psi at least.
+fn landing_shake(speed: Size) -> Size {
+  if not is_hard_landing(speed) { return 0 }
+  gas_per_psi + (speed - soft_landing_speed) * shake_per_landing_speed
+}
+
+fn Delivery.climb_back(edit self, ticks: Ticks) {
+  proved require @stage is :in_alley(_)
+
+  if ticks > 1 {
+    @stage = :in_alley(ticks - 1)
+  } else {
+    @courier = Courier.standing_at(@town, @town.fire_escape_before(@courier.column()))
+    @stage = :on_roofs
+  }
+}

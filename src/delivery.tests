@@ -1,0 +1,102 @@
+import ./town { Plan }
+
+// The courier can run off the first roof and land on the second.
+const step_down =
+  Town.new([Plan { gap: 0, width: 40, height: 24 }, Plan { gap: 0, width: 80, height: 8 }])
+
+const wide_alley =
+  Town.new([Plan { gap: 0, width: 40, height: 12 }, Plan { gap: 30, width: 60, height: 12 }])
+
+fn Delivery.wait(edit self, ticks: Int) {
+  for _ in 0..ticks { _ = @tick() }
+}
+
+fn after_running(place: Town, ticks: Int) -> Delivery {
+  var trip = Delivery.new(place)
+  trip.run(:right)
+  trip.wait(ticks)
+  trip
+}
+
+fn Delivery.outcome(self) -> (Int, Int, Bool, Int) {
+  Receipt { serving, tip: cents } = @receipt() else panic("the trip isn't over")
+  (serving.delivered, serving.sprayed, serving.has_erupted, cents)
+}
+
+test "running shakes the bottle, and standing settles it" {
+  var trip = after_running(step_down, 40)
+  expect trip.bottle.gauge() == 11
+  trip.stop()
+  trip.wait(80)
+  expect trip.bottle.gauge() == 3
+}
+
+test "a level jump is soft, and a long drop is hard" {
+  var trip = Delivery.new(step_down)
+  trip.jump()
+  trip.wait(29)
+  expect trip.courier.is_on_ground and trip.bottle.gauge() == 10
+  expect after_running(step_down, 69).bottle.gauge() == 11
+  expect after_running(step_down, 70).bottle.gauge() == 22
+}
+
+test "a key that repeats gives one boost each half second" {
+  var trip = after_running(step_down, 0)
+  expect trip.loosen_cap() == 12
+  trip.wait(19)
+  expect trip.loosen_cap() == 0 and trip.bottle.sips == 21
+  trip.wait(1)
+  expect trip.loosen_cap() > 0 and trip.bottle.sips == 18
+}
+
+test "a fall costs time and shakes the bottle, and then the courier is back on the roof" {
+  var trip = after_running(wide_alley, 67)
+  expect trip.stage == :in_alley(60) and trip.bottle.gauge() == 16
+  expect trip.loosen_cap() == 0
+  trip.wait(60)
+  expect trip.stage is :on_roofs and not trip.courier.is_running
+  expect (trip.courier.column(), trip.courier.altitude(), trip.bottle.sips) == (14, 12, 24)
+}
+
+test "the bell only rings from the doorstep" {
+  var trip = after_running(step_down, 145)
+  trip.ring_bell()
+  expect trip.receipt() is none
+  trip.wait(1)
+  trip.ring_bell()
+  expect trip.outcome() == (24, 0, false, 24 * (10 + 57))
+}
+
+test "when the minute ends, a courier on the doorstep still delivers" {
+  expect not after_running(step_down, 2399).is_over()
+  expect after_running(step_down, 2400).outcome() == (24, 0, false, 240)
+}
+
+test "when the minute ends anywhere else, the bottle is dropped" {
+  expect after_running(wide_alley, 2400).outcome() == (0, 24, false, 0)
+}
+
+type Action = run(Direction) | stop | jump | boost | ring | wait(u8)
+
+test "whatever the player does, the courier stays in town and out of the walls" (
+  actions: List<Action>,
+) {
+  var trip = Delivery.new(each(step_down, wide_alley))
+  for action in actions {
+    match action {
+      :run(direction) => trip.run(direction)
+      :stop => trip.stop()
+      :jump => trip.jump()
+      :boost => _ = trip.loosen_cap()
+      :ring => trip.ring_bell()
+      :wait(ticks) => trip.wait(ticks)
+    }
+
+    expect shop_width <= trip.courier.column() <= trip.town.door() - body_width
+    expect trip.courier.y >= courier.floor_at(trip.town, trip.courier.x)
+  }
+
+  trip.wait(2400)
+  (delivered, sprayed, _, _) = trip.outcome()
+  expect delivered + sprayed == 24
+}
