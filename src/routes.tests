@@ -1,0 +1,60 @@
+import ./autopilot { Autopilot }
+import ./bottle { Psi, Sips, thrust_at }
+import ./courier { Courier, body_width }
+import ./delivery { Delivery }
+
+fn play_without_falling(route: Route, pilot: Autopilot) -> Delivery {
+  var trip = Delivery.new(route.town())
+  while not trip.is_over() {
+    match pilot.choose(trip) {
+      :run => trip.run(:right)
+      :jump => trip.jump()
+      :boost => _ = trip.loosen_cap()
+      :ring => trip.ring_bell()
+      :wait => {}
+    }
+
+    _ = trip.tick()
+    expect trip.stage is not :in_alley(_)
+  }
+
+  trip
+}
+
+test "every route can be delivered without an eruption, and without perfect timing" {
+  trip = play_without_falling(each(Route.all), Autopilot { lead: each(0..4) })
+  expect trip.receipt() is some(receipt) and receipt.tip > 0 and not receipt.serving.has_erupted
+  expect trip.seconds_left() >= 5
+}
+
+test "on every route, ringing the bell on arrival soaks the customer" {
+  trip = play_without_falling(each(Route.all), Autopilot { lead: 1, is_patient: false })
+  expect trip.receipt() is some(receipt) and receipt.serving.has_erupted
+}
+
+// Whether a leap from `lead` pixels before an edge gets over the alley to the building at `index`.
+fn clears(place: Town, index: Int, lead: Int, reading: Psi, sips: Sips) -> Bool {
+  var runner = Courier.standing_at(place, place.buildings[index - 1].right - 1 - lead)
+  runner.run(:right)
+  runner.jump(sips)
+  runner.boost(thrust_at(reading), sips)
+  while runner.step(place, sips) is :flew {}
+  runner.altitude() > 0 and runner.column() + body_width > place.buildings[index].left
+}
+
+test "a sign's reading is enough, and a plain jump will do just where there's no sign" {
+  place = each(Route.all).town()
+  for index in 1..place.buildings.size {
+    for lead in 0..4 {
+      for sips in 0..=24 by 3 {
+        sign = place.buildings[index].boost
+        expect clears(place, index, lead, sign else 0, sips)
+        expect clears(place, index, lead, 0, sips) == (sign is none)
+      }
+    }
+  }
+}
+
+test "the first route follows the last" {
+  expect Route.morning.next() is :sunset and Route.night.next() is :morning
+}
