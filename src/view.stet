@@ -1,14 +1,17 @@
 // What the screen shows, and what each key does.
 import extra/term_ui as ui
 import ./app { App }
+import ./dashboard
 import ./delivery { Delivery, ticks_per_second }
 import ./scene
 
 const tick = 1s / ticks_per_second
 
 pub fn show(edit app: App) {
-  ui.label("{app.trip.bottle.gauge()} psi, {app.trip.bottle.sips} sips")
+  dashboard.show_meters(app.trip)
   ui.canvas((edit frame) => scene.draw(edit frame, app.route, app.trip))
+  dashboard.show_advice(app.trip)
+
   if ui.every("tick", tick) { _ = app.trip.tick() }
   steer(edit app.trip)
   if is_letter_pressed('q') { ui.quit() }

@@ -1,4 +1,5 @@
 // A Session runs the view with no terminal.
+import ./autopilot { Autopilot }
 
 const right = "\x1b[C"
 
@@ -51,4 +52,46 @@ test "the game draws at any size" {
   game.press("db")
   game.wait(50ms)
   expect game.app.trip.courier.column() == 17
+}
+
+test "the meters show the gauge, the soda, the clock and the way to go" {
+  var game = Game()
+  game.press("b")
+  lines = game.screen().lines().map(line => Text(line))
+  expect lines[0].starts_with(" Gauge   7 psi  ██░░░░░░░░░░░░░░░░░░ ")
+  expect lines[1].starts_with(" Soda   21 sips ▄▄▄▄▄▄▄▄▄▄▄▄▄▄▄▄▄▄▄▄▄___ 3 sprayed ")
+  expect lines[0].contains("60 s left") and lines[1].contains("@··············⌂")
+  game.wait(1s)
+  expect game.screen().contains("59 s left")
+}
+
+// Types the autopilot's moves until it stands on the doorstep. Only the ticks are skipped, since
+// drawing each of them would be slow.
+fn Game.run_to_door(edit self) {
+  while not @app.trip.is_on_doorstep() {
+    match Autopilot { lead: 1 }.choose(@app.trip) {
+      :run => @press(right)
+      :jump => @press(" ")
+      :boost => @press("b")
+      :ring | :wait => {}
+    }
+
+    _ = @app.trip.tick()
+  }
+}
+
+test "on the doorstep, the warning lasts just as long as the gauge reads 50 or more" {
+  var game = Game()
+  game.run_to_door()
+  game.press("s")
+  while game.app.trip.bottle.gauge() >= 50 {
+    screen = game.screen()
+    expect screen.contains("Gauge  {game.app.trip.bottle.gauge()} psi  ███████████")
+    expect screen.contains("would erupt!") and screen.contains("Stand still")
+    game.wait(tick)
+  }
+
+  screen = game.screen()
+  expect screen.contains("49 psi  ██████████░") and screen.contains("Safe to open")
+  expect not screen.contains("would erupt!")
 }

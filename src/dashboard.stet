@@ -1,0 +1,79 @@
+// The rows around the picture: the gauge, the soda and the clock above, and advice below.
+import extra/term_ui as ui
+import extra/tui { Frame, Style }
+import ./bottle { Bottle, Psi, eruption_psi, is_in_the_red, max_psi }
+import ./delivery { Delivery }
+
+const psi_per_cell = 5
+const hurry_seconds = 10
+const map_width = 16
+
+const plain = Style {}
+const faint = Style { dim: true }
+const alarm = Style { color: :red, bold: true }
+const soda = Style { color: :numbered(208) }
+
+pub fn show_meters(trip: Delivery) {
+  ui.row(() => {
+    ui.canvas(height: :fixed(2), (edit frame) => {
+      draw_gauge(edit frame, trip.bottle.gauge())
+      draw_soda(edit frame, trip.bottle)
+    })
+
+    ui.canvas(width: :fixed(map_width + 2), height: :fixed(2), (edit frame) => {
+      draw_clock(edit frame, trip)
+      draw_map(edit frame, trip)
+    })
+  })
+}
+
+fn draw_gauge(edit frame: Frame, reading: Psi) {
+  is_red = is_in_the_red(reading)
+  number = "{reading}".pad_start(3)
+  frame.put(1, 0, "Gauge {number} psi  ", if is_red { alarm } else { Style { bold: true } })
+
+  // A cell lights once the reading reaches its start, so the first red one lights at 50 exactly.
+  for start in 0..max_psi by psi_per_cell {
+    glyph = if reading > 0 and reading >= start { "█" } else { "░" }
+    frame.append(glyph, Style { color: if start >= eruption_psi { :red } else { :green } })
+  }
+
+  if is_red { frame.append(" would erupt!", alarm) }
+}
+
+fn draw_soda(edit frame: Frame, bottle: Bottle) {
+  number = "{bottle.sips}".pad_start(3)
+  frame.put(1, 1, "Soda  {number} sips ", Style { bold: true })
+  frame.append("▄".repeat(bottle.sips), soda)
+  frame.append("_".repeat(bottle.sprayed), faint)
+  if bottle.sprayed > 0 { frame.append(" {bottle.sprayed} sprayed", faint) }
+}
+
+fn draw_clock(edit frame: Frame, trip: Delivery) {
+  seconds = trip.seconds_left()
+  look = if seconds <= hurry_seconds { alarm } else { Style { bold: true } }
+  frame.put(1, 0, "{seconds} s left".pad_start(map_width), look)
+}
+
+fn draw_map(edit frame: Frame, trip: Delivery) {
+  behind = trip.courier.column() * (map_width - 1) / trip.town.door()
+  frame.put(1, 1, "─".repeat(behind) + "@", Style { color: :yellow })
+  frame.append("·".repeat(map_width - 2 - behind), faint)
+  frame.append("⌂", plain)
+}
+
+pub fn show_advice(trip: Delivery) { ui.label(advice(trip), align: :center) }
+
+fn advice(trip: Delivery) -> Text {
+  if trip.stage is :in_alley(_) { return "Into the trash! Climbing back up…" }
+  if trip.is_on_doorstep() {
+    if not is_in_the_red(trip.bottle.gauge()) {
+      return "Safe to open. Press Enter to ring the bell."
+    }
+
+    return "Stand still until it's under {eruption_psi} psi, or ring with Enter and duck."
+  }
+
+  if trip.bottle.sips == 0 { return "The bottle is empty, so no more boosts." }
+  "←→ run   ↓ stop   Space jump   B boost   Q quit"
+}
