@@ -1,6 +1,7 @@
 // The rows around the picture: the gauge, the soda and the clock above, and advice below.
 import extra/term_ui as ui
 import extra/tui { Frame, Style }
+import ./app { App }
 import ./bottle { Bottle, Psi, eruption_psi, is_in_the_red, max_psi }
 import ./delivery { Delivery }
 
@@ -62,9 +63,18 @@ fn draw_map(edit frame: Frame, trip: Delivery) {
   frame.append("⌂", plain)
 }
 
-pub fn show_advice(trip: Delivery) { ui.label(advice(trip), align: :center) }
+pub fn show_advice(state: App) {
+  advice: Text = match state.mode {
+    :briefing => "→ set off   ↓ stop   Space jump   B boost   N next order   Q quit"
+    :paused => "P carry on   R start again   N next order   Q quit"
+    :playing if state.trip.is_over() => "R try again   N next order   Q quit"
+    :playing => advice_on_the_way(state.trip)
+  }
 
-fn advice(trip: Delivery) -> Text {
+  ui.label(advice, align: :center)
+}
+
+fn advice_on_the_way(trip: Delivery) -> Text {
   if trip.stage is :in_alley(_) { return "Into the trash! Climbing back up…" }
   if trip.is_on_doorstep() {
     if not is_in_the_red(trip.bottle.gauge()) {
@@ -75,5 +85,5 @@ fn advice(trip: Delivery) -> Text {
   }
 
   if trip.bottle.sips == 0 { return "The bottle is empty, so no more boosts." }
-  "←→ run   ↓ stop   Space jump   B boost   Q quit"
+  "←→ run   ↓ stop   Space jump   B boost   P pause   R restart   Q quit"
 }

@@ -1,6 +1,7 @@
 // What the screen shows, and what each key does.
 import extra/term_ui as ui
 import ./app { App }
+import ./cards
 import ./dashboard
 import ./delivery { Delivery, ticks_per_second }
 import ./scene
@@ -9,23 +10,46 @@ const tick = 1s / ticks_per_second
 
 pub fn show(edit app: App) {
   dashboard.show_meters(app.trip)
-  ui.canvas((edit frame) => scene.draw(edit frame, app.route, app.trip))
-  dashboard.show_advice(app.trip)
+  ui.canvas((edit frame) => {
+    scene.draw(edit frame, app.route, app.trip)
+    cards.draw(edit frame, app)
+  })
 
-  if ui.every("tick", tick) { _ = app.trip.tick() }
-  steer(edit app.trip)
+  dashboard.show_advice(app)
+
+  if app.mode is :playing and ui.every("tick", tick) { app.tick() }
+  if app.is_racing() { steer(edit app.trip) }
+  handle_menu_keys(edit app)
+}
+
+fn handle_menu_keys(edit app: App) {
+  match app.mode {
+    :briefing => if is_right_pressed() or ui.is_pressed(:enter) or ui.is_pressed(:char(' ')) {
+      app.mode = :playing
+      app.trip.run(:right)
+    }
+    :playing => if app.is_racing() and is_letter_pressed('p') { app.mode = :paused }
+    :paused => if is_letter_pressed('p') { app.mode = :playing }
+  }
+
+  if is_letter_pressed('r') { app.take_order(app.route) }
+
+  // N is next to B, so it mustn't throw a trip away.
+  if not app.is_racing() and is_letter_pressed('n') { app.take_order(app.route.next()) }
   if is_letter_pressed('q') { ui.quit() }
 }
 
 // A terminal doesn't say when a key is released, so a run goes on until it's stopped.
 fn steer(edit trip: Delivery) {
-  if ui.is_pressed(:right) or is_letter_pressed('d') { trip.run(:right) }
+  if is_right_pressed() { trip.run(:right) }
   if ui.is_pressed(:left) or is_letter_pressed('a') { trip.run(:left) }
   if ui.is_pressed(:down) or is_letter_pressed('s') { trip.stop() }
   if ui.is_pressed(:up) or ui.is_pressed(:char(' ')) or is_letter_pressed('w') { trip.jump() }
   if is_letter_pressed('b') { _ = trip.loosen_cap() }
   if ui.is_pressed(:enter) { trip.ring_bell() }
 }
+
+fn is_right_pressed() -> Bool { ui.is_pressed(:right) or is_letter_pressed('d') }
 
 // Letters work with Caps Lock on too.
 fn is_letter_pressed(letter: Char) -> Bool {

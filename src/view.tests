@@ -41,6 +41,7 @@ test "an arrow or a letter starts a run that lasts until it's stopped" {
 
 test "Space, Up and w jump for free, and b spends soda" {
   var game = Game()
+  game.press(right)
   game.press(each(" ", "\x1b[A", "w"))
   expect not game.app.trip.courier.is_on_ground and game.screen().contains("24 sips")
   game.press("b")
@@ -56,7 +57,7 @@ test "the game draws at any size" {
 
 test "the meters show the gauge, the soda, the clock and the way to go" {
   var game = Game()
-  game.press("b")
+  game.press("db")
   lines = game.screen().lines().map(line => Text(line))
   expect lines[0].starts_with(" Gauge   7 psi  ██░░░░░░░░░░░░░░░░░░ ")
   expect lines[1].starts_with(" Soda   21 sips ▄▄▄▄▄▄▄▄▄▄▄▄▄▄▄▄▄▄▄▄▄___ 3 sprayed ")
@@ -94,4 +95,71 @@ test "on the doorstep, the warning lasts just as long as the gauge reads 50 or m
   screen = game.screen()
   expect screen.contains("49 psi  ██████████░") and screen.contains("Safe to open")
   expect not screen.contains("would erupt!")
+}
+
+test "the clock waits for the player to set off" {
+  var game = Game()
+  game.press("b")
+  game.wait(1s)
+  expect game.screen().contains("Order 1 of 3") and game.app.trip == App.new().trip
+  game.press(each(right, "\r", " "))
+  expect game.app.is_racing() and not game.screen().contains("Order 1")
+}
+
+test "nothing moves or settles during a pause" {
+  var game = Game()
+  game.press("dsp")
+  before = game.app.trip
+  game.press("b a")
+  game.wait(1s)
+  expect game.screen().contains("PAUSED") and game.app.trip == before
+  game.press("p")
+  game.wait(tick)
+  expect game.app.trip.ticks_left == before.ticks_left - 1
+}
+
+// Returns the values on the receipt, by name.
+fn Game.receipt(edit self, names: [Str]) -> List<Text> {
+  screen = @screen()
+  names.map(name => {
+    (_, some(rest)) = screen.cut_text("{name}.") else panic("there's no {name} in {screen}")
+    Text(rest.lines()[0].trim_chars(".").cut_text("  ").0)
+  })
+}
+
+const receipt_names: List<Str> = ["Delivered", "Sprayed", "Opened at", "TIP", "Best here"]
+
+test "patience at the door pays, and the best tip is kept for each order" {
+  var game = Game()
+  game.run_to_door()
+  game.press("s")
+  game.wait(2s)
+  game.press("\r")
+  expect game.screen().contains("DELIVERED!") and game.screen().contains("With 26 s left")
+  expect game.receipt(receipt_names) == ["18 sips", "6 sips", "47 psi", "$6.48", "$6.48"]
+
+  game.press("r")
+  game.run_to_door()
+  game.press("\r")
+  expect game.screen().contains("IT ERUPTED") and game.screen().contains("With 28 s left")
+  expect game.receipt(receipt_names) == ["8 sips", "16 sips", "55 psi", "$1.52", "$6.48"]
+
+  game.press("n")
+  expect game.screen().contains("Order 2 of 3") and not game.screen().contains("best tip")
+  game.press("nn")
+  expect game.screen().contains("Your best tip here is $6.48.")
+}
+
+test "a courier who runs out of time gets a receipt for nothing" {
+  var game = Game()
+  game.press("ds")
+  for _ in 0..2400 { game.app.tick() }
+  expect game.screen().contains("TIME'S UP")
+  expect game.receipt(["Delivered", "Sprayed", "TIP"]) == ["0 sips", "24 sips", "$0.00"]
+}
+
+test "n does nothing in the middle of a trip" {
+  var game = Game()
+  game.press("dn")
+  expect game.app.is_racing() and game.app.route is :morning
 }

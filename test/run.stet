@@ -30,7 +30,7 @@ fn main() {
   terminal = Exec.stream(child, :input) else panic("it has no terminal")
   var screen = tui.Pane.new(80, 24, 0)
   wait_for(terminal, edit screen, "24 sips")
-  terminal.add("b".bytes)
+  terminal.add("db".bytes)
   wait_for(terminal, edit screen, "21 sips")
   terminal.add("q".bytes)
 

@@ -1,0 +1,103 @@
+// The cards that lie over the picture: the order, the pause and the receipt.
+import extra/tui { Frame, Style }
+import ./app { App }
+import ./art
+import ./bottle { Serving, eruption_psi, full_sips, sips_per_blast }
+import ./delivery { Receipt }
+import ./picture
+import ./routes { Route }
+import ./tip { cents_per_sip, dollars }
+
+const card_width = 46
+
+pub fn draw(edit frame: Frame, state: App) {
+  // Each card keeps to the side that the courier isn't on.
+  if state.trip.receipt() is some(receipt) {
+    column = max(0, frame.columns / 2 - card_width + 8)
+    return draw_card(edit frame, column, verdict(state, receipt), receipt_lines(state, receipt))
+  }
+
+  column = max(0, min(frame.columns / 3, frame.columns - card_width))
+  match state.mode {
+    :briefing => draw_card(edit frame, column, "SHAKEN SODA DELIVERY", order_lines(state))
+    :paused => draw_card(edit frame, column, "PAUSED", ["The clock and the gauge are waiting."])
+    :playing => {}
+  }
+}
+
+fn draw_card(edit frame: Frame, column: Int, title: Str, lines: [Text]) {
+  paper = picture.style(art.black_ink, art.foam_ink)
+  heading = Style { ..picture.style(art.black_ink, art.soda_ink), bold: true }
+  top = max(0, (frame.rows - lines.size - 3) / 3)
+  frame.put(column, top, "  {title}".pad_end(card_width), heading)
+  for row in 0..lines.size + 2 {
+    frame.put(column, top + 1 + row, "  {lines.get(row - 1) else ""}".pad_end(card_width), paper)
+  }
+}
+
+fn order_lines(state: App) -> List<Text> {
+  route = state.route
+  var lines: List<Text> = [
+    "Order {Int(route) + 1} of {Route.all.size}: {full_sips} sips, in one minute, to",
+    "{route.customer}, {route.address}.",
+    "",
+    "Running and hard landings build pressure.",
+    "Standing still lets it settle.",
+    "",
+    "B loosens the cap: {sips_per_blast} sips for a boost",
+    "that's as strong as the gauge is high.",
+    "",
+    "At {eruption_psi} psi or more, it erupts at the door.",
+  ]
+
+  if state.best_tip() > 0 {
+    lines.extend(["", "Your best tip here is {dollars(state.best_tip())}."])
+  }
+
+  lines
+}
+
+fn verdict(state: App, receipt: Receipt) -> Str {
+  if state.trip.stage is :dropped { return "TIME'S UP. YOU DROPPED THE BOTTLE." }
+  if receipt.serving.has_erupted { return "KA-FOOSH! IT ERUPTED." }
+  if receipt.serving.delivered == 0 { "NOT A DROP LEFT." } else { "PSSHT. DELIVERED!" }
+}
+
+fn receipt_lines(state: App, receipt: Receipt) -> List<Text> {
+  (trip, serving) = (state.trip, receipt.serving)
+  remark = if trip.stage is :dropped { "Forget it. I'll have tea." } else { remark_on(serving) }
+  var lines: List<Text> = [
+    "{state.route.customer}:",
+    "\"{remark}\"",
+    "",
+    entry("Delivered", serving.delivered.with_noun("sip", "sips")),
+    entry("Sprayed", serving.sprayed.with_noun("sip", "sips")),
+  ]
+
+  if trip.stage is :served {
+    lines.push(entry("Opened at", "{trip.bottle.gauge()} psi"))
+    rate = dollars(cents_per_sip(trip.seconds_left()))
+    lines.push(entry("With {trip.seconds_left()} s left, a sip earns", rate))
+  }
+
+  if serving.has_erupted { lines.push(entry("Soaked customer", "half the tip")) }
+  lines.extend([
+    "",
+    entry("TIP", dollars(receipt.tip)),
+    entry("Best here", dollars(state.best_tip())),
+  ])
+  lines
+}
+
+fn entry(name: Str, value: Str) -> Text { name.pad_end(card_width - 4 - value.size, '.') + value }
+
+fn remark_on(serving: Serving) -> Str {
+  if serving.has_erupted { return "It's in my EARS!" }
+  match serving.delivered {
+    0 => "I don't recall ordering a bottle of air."
+    1..=6 => "Is this a sample?"
+    7..=12 => "Thirsty work, was it?"
+    13..=17 => "A bit light, but nice and fizzy."
+    else => "Ahh. Now that's a soda!"
+  }
+}
