@@ -1,22 +1,34 @@
 // The program's state: which order is being played, and the best tips so far. This module knows
 // nothing about the screen or the keys.
-import ./delivery { Delivery }
+import ./delivery { Delivery, is_hard_landing, ticks_per_second }
 import ./routes { Route }
+import ./splashes { Splashes }
 import ./tip { Cents }
 
 // The clock only runs while `playing`.
 pub type Mode = briefing | playing | paused
 
-pub data App { route: Route, trip: Delivery, mode: Mode, best_tips: Map<Route, Cents> }
+// The receipt waits for this long, while the bottle is opened or dropped.
+const ending_ticks = ticks_per_second * 3 / 2
+
+pub data App {
+  route: Route,
+  trip: Delivery,
+  mode: Mode = :briefing,
+  best_tips: Map<Route, Cents> = Map(),
+  splashes: Splashes = Splashes.new(),
+  has_spilled: Bool = false,
+  ending_ticks_left: Size = ending_ticks,
+}
 
 pub fn App.new() -> App {
   route = Route.morning
-  App { route, trip: Delivery.new(route.town()), mode: :briefing, best_tips: Map() }
+  App { route, trip: Delivery.new(route.town()) }
 }
 
 pub fn App.take_order(edit self, route: Route) {
   @best_tips[@route] = @best_tip()
-  (@route, @trip, @mode) = (route, Delivery.new(route.town()), :briefing)
+  self = App { route, trip: Delivery.new(route.town()), best_tips: @best_tips }
 }
 
 pub fn App.is_racing(self) -> Bool { @mode is :playing and not @trip.is_over() }
@@ -26,6 +38,31 @@ pub fn App.best_tip(self) -> Cents {
   max(@best_tips.get(@route) else 0, @trip.receipt()?.tip else 0)
 }
 
+pub fn App.is_moving(self) -> Bool {
+  @mode is :playing and (@ending_ticks_left > 0 or not @splashes.drops.is_empty())
+}
+
 pub fn App.tick(edit self) {
-  if @mode is :playing { _ = @trip.tick() }
+  @splashes.tick()
+  if @trip.is_over() { return @play_ending() }
+
+  had_soda = @trip.bottle.sips > 0
+  if @trip.tick() is some(:landed(speed)) and is_hard_landing(speed) {
+    @splashes.puff(@trip.courier, speed)
+  }
+
+  @has_spilled = had_soda and @trip.stage is :dropped
+  if @trip.is_cap_loose() { @splashes.jet(@trip.courier) }
+}
+
+fn App.play_ending(edit self) {
+  if @ending_ticks_left == 0 { return }
+  @ending_ticks_left -= 1
+
+  (runner, gauge) = (@trip.courier, @trip.bottle.gauge())
+  if @trip.stage is :dropped {
+    if @has_spilled { @splashes.fountain(runner.column(), runner.altitude(), 0) }
+  } else if @trip.bottle.open().has_erupted {
+    @splashes.fountain(@trip.town.door(), runner.altitude() + 4, gauge)
+  }
 }

@@ -104,5 +104,16 @@ pub const flat: Sprite = [
   "wgggggwwwwwwwwwwwwww",
 ]
 
+// The customer stands in the doorway, holding the bottle out.
+pub const customer: Sprite = [
+  ".kkkkk",
+  ".kmmmk",
+  ".ksssk",
+  "wksssk",
+  "ospppk",
+  "okpppk",
+  ".kpppk",
+]
+
 pub const trash_heap: Sprite = [".k.mk.", "gggggg", "gggggg"]
 pub const sun: Sprite = [".xxx.", "xxxxx", "xxxxx", "xxxxx", ".xxx."]

@@ -12,8 +12,8 @@ const card_width = 46
 
 pub fn draw(edit frame: Frame, state: App) {
   // Each card keeps to the side that the courier isn't on.
-  if state.trip.receipt() is some(receipt) {
-    column = max(0, frame.columns / 2 - card_width + 8)
+  if state.trip.receipt() is some(receipt) and state.ending_ticks_left == 0 {
+    column = max(0, frame.columns / 2 - card_width + 7)
     return draw_card(edit frame, column, verdict(state, receipt), receipt_lines(state, receipt))
   }
 

@@ -1,11 +1,12 @@
 // Draws the town and the courier.
 import extra/tui { Frame }
+import ./app { App }
 import ./art { Palette, ink_of }
 import ./bottle { full_sips }
-import ./courier { Courier }
+import ./courier { Courier, units_per_pixel }
 import ./delivery { Delivery }
 import ./picture { Ink, Picture, Sprite, style }
-import ./routes { Route }
+import ./splashes { Splashes }
 import ./town { Building, Town, chimney_height, chimney_width, flat_width }
 
 const street_depth = 2
@@ -14,14 +15,17 @@ const courier_height = 6
 // The camera follows the courier no higher than this, so that the roofs stay in sight.
 const camera_ceiling = 44
 
-pub fn draw(edit frame: Frame, route: Route, trip: Delivery) {
+pub fn draw(edit frame: Frame, state: App) {
+  trip = state.trip
   var view = Picture.covering(frame)
   aim_camera(edit view, trip)
 
-  palette = art.palette(route)
+  palette = art.palette(state.route)
   draw_sky(edit view, palette)
   draw_town(edit view, trip.town, palette)
+  draw_splashes(edit view, state.splashes, trip.town)
   draw_courier(edit view, trip)
+  if trip.stage is :served { draw_customer(edit view, trip) }
   view.paint(edit frame)
   draw_labels(edit frame, view, trip)
 }
@@ -97,6 +101,7 @@ fn draw_courier(edit view: Picture, trip: Delivery) {
   (x, y, is_mirrored) = (runner.column() - 2, runner.altitude(), runner.facing is :left)
   view.stamp(x, y, legs(runner), ink_of, is_mirrored)
   view.stamp(x, y + 1, art.courier_torso, is_mirrored: is_mirrored, ink_of: letter => {
+    if trip.is_over() and letter is 'w' | '1'..='3' { return none }
     third = letter.to_digit(10) else return ink_of(letter)
     if trip.bottle.sips * 3 > (third - 1) * full_sips { art.soda_ink } else { art.glass_ink }
   })
@@ -107,6 +112,30 @@ fn legs(runner: Courier) -> Sprite {
   if runner.is_running { art.running_legs[runner.column() / 3 % 2] } else { art.standing_legs }
 }
 
+fn draw_customer(edit view: Picture, trip: Delivery) {
+  door = trip.town.door()
+  serving = trip.bottle.open()
+  view.stamp(door, trip.town.height_at(door), art.customer, letter => match letter {
+    'm' if serving.has_erupted => art.foam_ink
+    'p' if serving.has_erupted => art.soda_ink
+    'o' if serving.delivered == 0 => art.glass_ink
+    else => ink_of(letter)
+  })
+}
+
+fn draw_splashes(edit view: Picture, splashes: Splashes, place: Town) {
+  for drop in splashes.drops {
+    (x, y) = (drop.x / units_per_pixel, drop.y / units_per_pixel)
+    ink = match drop.stuff {
+      :soda => art.soda_ink
+      :foam => art.foam_ink
+      :dust => art.metal_ink
+    }
+
+    if y >= place.height_at(x) { view.fill(x, y, 1, 1, ink) }
+  }
+}
+
 fn draw_labels(edit frame: Frame, view: Picture, trip: Delivery) {
   for index, building in trip.town.buildings {
     if trip.town.buildings.get(index + 1)?.boost is some(needed) {
@@ -115,6 +144,16 @@ fn draw_labels(edit frame: Frame, view: Picture, trip: Delivery) {
       look = style(art.black_ink, background)
       view.label(edit frame, building.right - 8, building.height - 3, " BOOST {needed} psi ", look)
     }
+  }
+
+  if trip.stage is :in_alley(_) {
+    view.label(
+      edit frame,
+      trip.courier.column() + 1,
+      8,
+      " CRASH! ",
+      style(art.white_ink, art.red_ink),
+    )
   }
 
   // A marker keeps track of a courier who has flown out of the picture.

@@ -11,13 +11,13 @@ const tick = 1s / ticks_per_second
 pub fn show(edit app: App) {
   dashboard.show_meters(app.trip)
   ui.canvas((edit frame) => {
-    scene.draw(edit frame, app.route, app.trip)
+    scene.draw(edit frame, app)
     cards.draw(edit frame, app)
   })
 
   dashboard.show_advice(app)
 
-  if app.mode is :playing and ui.every("tick", tick) { app.tick() }
+  if app.is_moving() and ui.every("tick", tick) { app.tick() }
   if app.is_racing() { steer(edit app.trip) }
   handle_menu_keys(edit app)
 }

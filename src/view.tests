@@ -135,12 +135,14 @@ test "patience at the door pays, and the best tip is kept for each order" {
   game.press("s")
   game.wait(2s)
   game.press("\r")
+  game.wait(1500ms)
   expect game.screen().contains("DELIVERED!") and game.screen().contains("With 26 s left")
   expect game.receipt(receipt_names) == ["18 sips", "6 sips", "47 psi", "$6.48", "$6.48"]
 
   game.press("r")
   game.run_to_door()
   game.press("\r")
+  game.wait(1500ms)
   expect game.screen().contains("IT ERUPTED") and game.screen().contains("With 28 s left")
   expect game.receipt(receipt_names) == ["8 sips", "16 sips", "55 psi", "$1.52", "$6.48"]
 
@@ -154,6 +156,8 @@ test "a courier who runs out of time gets a receipt for nothing" {
   var game = Game()
   game.press("ds")
   for _ in 0..2400 { game.app.tick() }
+  game.wait(1500ms)
+  expect not game.app.splashes.drops.is_empty()
   expect game.screen().contains("TIME'S UP")
   expect game.receipt(["Delivered", "Sprayed", "TIP"]) == ["0 sips", "24 sips", "$0.00"]
 }
@@ -162,4 +166,23 @@ test "n does nothing in the middle of a trip" {
   var game = Game()
   game.press("dn")
   expect game.app.is_racing() and game.app.route is :morning
+}
+
+test "a boost leaves a trail of soda, which falls away" {
+  var game = Game()
+  game.press("db")
+  game.wait(200ms)
+  expect game.app.splashes.drops.any(drop => drop.stuff is :soda)
+  game.wait(1s)
+  expect game.app.splashes.drops.is_empty()
+}
+
+test "an eruption plays before the receipt, and then the screen rests" {
+  var game = Game()
+  game.run_to_door()
+  game.press("\r")
+  game.wait(500ms)
+  expect game.app.splashes.drops.size > 50 and not game.screen().contains("TIP")
+  game.wait(2500ms)
+  expect game.screen().contains("TIP") and game.session.next_timeout() is none
 }
