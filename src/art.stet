@@ -41,9 +41,9 @@ pub fn palette(route: Route) -> Palette {
       windows: [221, 234],
     }
     :night => Palette {
-      sky: [19, 18, 17, 17, 16],
+      sky: [61, 61, 19, 18, 17],
       sun: 254,
-      far_town: 233,
+      far_town: 234,
       walls: [239, 60, 23],
       roof: 250,
       windows: [228, 235],

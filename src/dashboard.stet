@@ -2,7 +2,7 @@
 import extra/term_ui as ui
 import extra/tui { Frame, Style }
 import ./app { App }
-import ./bottle { Bottle, Psi, eruption_psi, is_in_the_red, max_psi }
+import ./bottle { Psi, Sips, eruption_psi, is_in_the_red, max_psi }
 import ./delivery { Delivery }
 
 const psi_per_cell = 5
@@ -18,7 +18,12 @@ pub fn show_meters(trip: Delivery) {
   ui.row(() => {
     ui.canvas(height: :fixed(2), (edit frame) => {
       draw_gauge(edit frame, trip.bottle.gauge())
-      draw_soda(edit frame, trip.bottle)
+      if trip.receipt() is some(receipt) {
+        draw_soda(edit frame, receipt.serving.delivered, receipt.serving.sprayed)
+      } else {
+        if is_in_the_red(trip.bottle.gauge()) { frame.append(" would erupt!", alarm) }
+        draw_soda(edit frame, trip.bottle.sips, trip.bottle.sprayed)
+      }
     })
 
     ui.canvas(width: :fixed(map_width + 2), height: :fixed(2), (edit frame) => {
@@ -38,16 +43,14 @@ fn draw_gauge(edit frame: Frame, reading: Psi) {
     glyph = if reading > 0 and reading >= start { "█" } else { "░" }
     frame.append(glyph, Style { color: if start >= eruption_psi { :red } else { :green } })
   }
-
-  if is_red { frame.append(" would erupt!", alarm) }
 }
 
-fn draw_soda(edit frame: Frame, bottle: Bottle) {
-  number = "{bottle.sips}".pad_start(3)
+fn draw_soda(edit frame: Frame, sips: Sips, sprayed: Sips) {
+  number = "{sips}".pad_start(3)
   frame.put(1, 1, "Soda  {number} sips ", Style { bold: true })
-  frame.append("▄".repeat(bottle.sips), soda)
-  frame.append("_".repeat(bottle.sprayed), faint)
-  if bottle.sprayed > 0 { frame.append(" {bottle.sprayed} sprayed", faint) }
+  frame.append("▄".repeat(sips), soda)
+  frame.append("_".repeat(sprayed), faint)
+  if sprayed > 0 { frame.append(" {sprayed} sprayed", faint) }
 }
 
 fn draw_clock(edit frame: Frame, trip: Delivery) {

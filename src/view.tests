@@ -145,6 +145,8 @@ test "patience at the door pays, and the best tip is kept for each order" {
   game.wait(1500ms)
   expect game.screen().contains("IT ERUPTED") and game.screen().contains("With 28 s left")
   expect game.receipt(receipt_names) == ["8 sips", "16 sips", "55 psi", "$1.52", "$6.48"]
+  expect game.screen().contains("Soda    8 sips ▄▄▄▄▄▄▄▄________________ 16 sprayed")
+  expect not game.screen().contains("would erupt!")
 
   game.press("n")
   expect game.screen().contains("Order 2 of 3") and not game.screen().contains("best tip")
