@@ -93,6 +93,7 @@ pub fn Delivery.loosen_cap(edit self) -> Thrust {
 
 pub fn Delivery.ring_bell(edit self) {
   claim identical(@bottle, old @bottle) and @ticks_left == old @ticks_left
+  claim @stage == if old @stage is :on_roofs and @is_on_doorstep() { :served } else { old @stage }
 
   if @stage is :on_roofs and @is_on_doorstep() { @stage = :served }
 }
@@ -102,6 +103,7 @@ pub fn Delivery.receipt(self) -> Receipt? {
   claim if result is some(receipt) {
     receipt.serving.delivered + receipt.serving.sprayed == full_sips
       and receipt.serving.delivered <= @bottle.sips
+      and (receipt.serving.delivered == @bottle.sips) == not receipt.serving.has_erupted
       and receipt.serving.has_erupted == is_in_the_red(@bottle.gauge())
       and receipt.tip
         == tip.tip(receipt.serving.delivered, @seconds_left(), receipt.serving.has_erupted)

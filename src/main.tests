@@ -19,6 +19,14 @@ test "q quits, and the terminal is put back" {
   expect Stdout.out.contains("psi")
 }
 
+test "the game's clock keeps real time" {
+  run_as_written()
+  Stdin.after(1s, "ds")
+  Stdin.after(4500ms, "q")
+  expect main() == 0
+  expect Stdout.out.contains("57 s left") and not Stdout.out.contains("56 s left")
+}
+
 test "Ctrl-C isn't a success" {
   run_as_written()
   Stdin.after(1s, "\x03")

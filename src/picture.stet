@@ -110,6 +110,10 @@ test "pixels pair up into cells, and what's outside is left out" {
 }
 
 test "a terminal twice the size shows the same view, enlarged" {
-  picture = Picture.covering(Frame.new((160, 42)))
+  var frame = Frame.new((160, 42))
+  var picture = Picture.covering(frame)
   expect (picture.width, picture.height) == (80, 42)
+  picture.fill(1, 41, 2, 1, 1)
+  picture.paint(edit frame)
+  expect frame.text().trim_end() == "  ████"
 }

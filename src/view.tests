@@ -188,3 +188,23 @@ test "an eruption plays before the receipt, and then the screen rests" {
   game.wait(2500ms)
   expect game.screen().contains("TIP") and game.session.next_timeout() is none
 }
+
+// Each step is a choice of key, and a number of ticks to let pass.
+type Steps = List<(u8, u8)> where it.size <= 20
+
+test "whatever keys are pressed, the meters tell the truth and add up to 24 sips" (steps: Steps) {
+  var game = Game((80, 8))
+  keys = ["d", "a", "s", " ", "b", "\r", "p", "r", "n"]
+  for (choice, ticks) in steps {
+    game.press(keys[choice % keys.size])
+    for _ in 0..ticks {
+      if game.app.is_moving() { game.app.tick() }
+    }
+
+    screen = game.screen()
+    numbers = screen.words().filter_map(word => word.to_int())
+    [gauge, seconds, sips, ..] = numbers else panic("a meter is missing from {screen}")
+    expect gauge == game.app.trip.bottle.gauge() and seconds == game.app.trip.seconds_left()
+    expect if sips == 24 { not screen.contains("sprayed") } else { numbers[3] == 24 - sips }
+  }
+}

@@ -1,6 +1,5 @@
 // Types into the built program, PROGRAM, on a terminal of its own, and checks what it draws.
-//
-// Keep this to starting, a key or two and quitting. Test whole screens with a ui.Session.
+// The courier boosts, runs on into the first alley, and starts again.
 import exec
 import net
 import settings
@@ -25,13 +24,15 @@ fn main() {
     input_permit: exec.any_input(),
   }
 
-  // To pass arguments, write "{program} ARG" in place of `program`.
   :started(child) = exec.start(program, options) else panic("it didn't start")
   terminal = Exec.stream(child, :input) else panic("it has no terminal")
   var screen = tui.Pane.new(80, 24, 0)
   wait_for(terminal, edit screen, "24 sips")
   terminal.add("db".bytes)
   wait_for(terminal, edit screen, "21 sips")
+  wait_for(terminal, edit screen, "CRASH!")
+  terminal.add("r".bytes)
+  wait_for(terminal, edit screen, "24 sips")
   terminal.add("q".bytes)
 
   // Read to the end, since it can't end while the terminal's buffer is full.
