@@ -16,3 +16,19 @@
 5. Running and hard landings raise the pressure, and standing still lets it settle.
 6. Being quicker, bringing more soda or avoiding an eruption never lowers my tip.
 7. I get one minute, and every route can be delivered in it without an eruption.
+
+## Other rules
+- The clock starts when the player sets off with →, D, Space or Enter. It counts the game's 40 ticks
+  a second, so on a terminal that can't keep up, the whole game slows down with it. The seconds left
+  are rounded up, on the screen and in the tip.
+- The gauge starts at 10 psi and stops at 100. The bottle never bursts on the way.
+- Running adds 1.2 psi a second. Standing, even when held up by a wall, takes off 4. A jump that
+  ends at its own height is a soft landing, and adds nothing.
+- A boost lets out a quarter of the pressure. It pushes up and the way the courier is facing, and
+  can be used in the air, at most once each half second. At 0 psi it does nothing and costs nothing.
+- An empty bottle has no pressure, so it can't erupt. It earns no tip.
+- An eruption's loss is rounded up to a whole sip, and the halved tip down to a cent.
+- A fall into an alley is a hard landing. After 1.5 seconds the courier is back at the start of the
+  roof before that alley, standing still. No soda is lost.
+- A jump counts up to a tenth of a second after the edge of a roof or before a landing.
+- The best tip for each order lasts until the program ends. Nothing is saved.
