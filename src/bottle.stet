@@ -19,17 +19,22 @@ pub type Thrust = Int where 0 <= it <= 120
 
 pub type Bottle { pub readonly sips: Sips, pub readonly sprayed: Sips, gas: Gas }
   // Every sip is either in the bottle or sprayed.
-  claim @sips + @sprayed == full_sips
+  claim @sips + @sprayed == 24
   // The gas comes out of the drink, so an empty bottle has none.
   claim @sips > 0 or @gas == 0
 
 pub fn Bottle.new() -> Bottle {
-  claim result.sips == full_sips
+  claim result.sips == 24 and result.gauge() == 10
 
   Bottle { sips: full_sips, sprayed: 0, gas: starting_gas }
 }
 
-pub fn Bottle.gauge(self) -> Psi { @gas / gas_per_psi }
+pub fn Bottle.gauge(self) -> Psi {
+  // The gauge rounds down.
+  claim result * 100 <= @gas < (result + 1) * 100
+
+  @gas / gas_per_psi
+}
 
 pub spec fn Bottle.is_more_shaken_than(self, other: Bottle) -> Bool { @gas > other.gas }
 
@@ -59,6 +64,15 @@ pub proof fn more_pressure_pushes_harder(low: Psi, high: Psi) {
   claim if low < high { thrust_at(low) < thrust_at(high) }
 }
 
+// A blast costs 3 sips and a quarter of the reading. If no more than 3 were left, it costs it all.
+pub spec fn paid_for_blast(before: Bottle, after: Bottle) -> Bool {
+  if before.sips > 3 {
+    after.sips == before.sips - 3 and after.gas == before.gauge() * 75
+  } else {
+    after.sips == 0 and after.gas == 0
+  }
+}
+
 // Loosens the cap for a moment, which lets out some soda and a quarter of the pressure.
 pub fn Bottle.blast(edit self) -> Thrust {
   claim result == thrust_at((old self).gauge())
@@ -67,7 +81,7 @@ pub fn Bottle.blast(edit self) -> Thrust {
   // Thrust is never free, and no soda is lost without any.
   claim if result > 0 { @sips < old @sips and @gauge() < (old self).gauge() }
   claim if result == 0 { identical(self, old self) }
-  claim @sips >= old @sips - sips_per_blast
+  claim if result > 0 { paid_for_blast(old self, self) }
 
   reading = @gauge()
   if reading == 0 { return 0 }
@@ -94,12 +108,17 @@ pub type Serving {
   pub readonly sprayed: Sips,
   pub readonly has_erupted: Bool,
 }
-  claim @delivered + @sprayed == full_sips
+  claim @delivered + @sprayed == 24
 
 // An eruption takes as many percent of the soda as the gauge reads, rounded up to a whole sip.
+pub spec fn is_eruption_loss(bottle: Bottle, lost: Int) -> Bool {
+  (lost - 1) * 100 < bottle.sips * bottle.gauge() <= lost * 100
+}
+
 pub fn Bottle.open(self) -> Serving {
   claim result.has_erupted == is_in_the_red(@gauge())
   claim if result.has_erupted { result.delivered < @sips } else { result.delivered == @sips }
+  claim if result.has_erupted { is_eruption_loss(self, @sips - result.delivered) }
 
   has_erupted = is_in_the_red(@gauge())
   lost = if has_erupted { (@sips * @gauge()).ceil_div(100) } else { 0 }

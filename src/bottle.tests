@@ -1,4 +1,6 @@
 fn bottle_at(reading: Psi, sips: Sips = full_sips) -> Bottle {
+  require sips > 0 or reading == 0
+
   Bottle { sips, sprayed: full_sips - sips, gas: reading * gas_per_psi }
 }
 

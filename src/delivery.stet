@@ -1,6 +1,7 @@
 // One trip across town: the courier, the bottle and the clock, and what each does to the others.
 import ./bottle {
-  Bottle, Serving, Thrust, full_sips, gas_per_psi, is_in_the_red, max_psi, thrust_at,
+  Bottle, Serving, Thrust, full_sips, gas_per_psi, is_eruption_loss, is_in_the_red, max_psi,
+  paid_for_blast, thrust_at,
 }
 import ./courier { Courier, Direction, Motion, body_width }
 import ./tip { Cents, Seconds, time_limit_seconds }
@@ -81,6 +82,7 @@ pub fn Delivery.loosen_cap(edit self) -> Thrust {
   }
 
   claim (@bottle.sips < old @bottle.sips) == (result > 0)
+  claim if result > 0 { paid_for_blast(old @bottle, @bottle) } else { identical(self, old self) }
   claim if old @bottle.sips == 0 { identical(@courier, old @courier) }
 
   if @stage is not :on_roofs or @is_cap_loose() { return 0 }
@@ -107,6 +109,10 @@ pub fn Delivery.receipt(self) -> Receipt? {
       and receipt.serving.has_erupted == is_in_the_red(@bottle.gauge())
       and receipt.tip
         == tip.tip(receipt.serving.delivered, @seconds_left(), receipt.serving.has_erupted)
+  }
+
+  claim if result is some(receipt) and receipt.serving.has_erupted {
+    is_eruption_loss(@bottle, @bottle.sips - receipt.serving.delivered)
   }
 
   if not @is_over() { return none }
