@@ -43,6 +43,8 @@ pub fn App.is_moving(self) -> Bool {
 }
 
 pub fn App.tick(edit self) {
+  claim @trip.ticks_left == old @trip.ticks_left - if (old @trip).is_over() { 0 } else { 1 }
+
   @splashes.tick()
   if @trip.is_over() { return @play_ending() }
 

@@ -41,15 +41,40 @@ pub type Delivery {
   // A bottle that never reached the door has nothing left to deliver.
   claim if @stage is :dropped { @bottle.sips == 0 }
 
+  // Nothing that the player does moves the clock, and only a boost touches the bottle.
+  claim every method except [tick] { @ticks_left == old @ticks_left }
+  claim every pub method except [tick, loosen_cap] {
+    identical(@bottle, old @bottle) and @cap_ticks == old @cap_ticks
+  }
+
+  // Getting anywhere takes time, and only the bell ends a trip early.
+  claim every pub method except [tick] {
+    @courier.x == old @courier.x and @courier.y == old @courier.y
+  }
+
+  claim every pub method except [tick, ring_bell] { @stage == old @stage }
+
+  // Once the trip is over, nothing changes what the customer got or paid.
+  claim every pub method {
+    if (old self).is_over() { identical(@receipt(), (old self).receipt()) }
+  }
+
 pub data Receipt { serving: Serving, tip: Cents }
 
 pub fn Delivery.new(take town: Town) -> Delivery {
   claim result.bottle.sips == full_sips and result.seconds_left() == 60
+  claim result.ticks_left == 60 * 40 and result.stage is :on_roofs
 
   Delivery { courier: Courier.standing_at(town, shop_width + 2), bottle: Bottle.new(), town }
 }
 
-pub fn Delivery.seconds_left(self) -> Seconds { @ticks_left.ceil_div(ticks_per_second) }
+pub fn Delivery.seconds_left(self) -> Seconds {
+  // A second counts until all of its 40 ticks have passed.
+  claim (result - 1) * 40 < @ticks_left <= result * 40
+
+  @ticks_left.ceil_div(ticks_per_second)
+}
+
 pub fn Delivery.is_over(self) -> Bool { @stage is :served | :dropped }
 pub fn Delivery.is_cap_loose(self) -> Bool { @cap_ticks > 0 }
 

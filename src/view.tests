@@ -106,6 +106,18 @@ test "the clock waits for the player to set off" {
   expect game.app.is_racing() and not game.screen().contains("Order 1")
 }
 
+test "a key that's held down neither hurries the clock nor holds it up" {
+  var game = Game((80, 8))
+  game.press("d")
+  key = each("d", "a", "s", " ", "b", "\r", "n", "x")
+  for _ in 0..200 {
+    game.session.advance(5ms)
+    game.press(key)
+  }
+
+  expect game.app.trip.ticks_left == 59 * 40 and game.screen().contains("59 s left")
+}
+
 test "nothing moves or settles during a pause" {
   var game = Game()
   game.press("dsp")
