@@ -34,13 +34,20 @@ pub type Courier {
   footing_ticks: Size = grace_ticks,
   waiting_jump_ticks: Size = 0,
 }
+  // A courier on a roof can always jump, and has no speed left over from a flight.
+  claim if @is_on_ground { @footing_ticks > 0 and @upward_speed == 0 and @surge == 0 }
 
 // What happened in one tick. A landing holds the speed at which the courier came down.
 pub type Motion = stood | ran | flew | landed(Size)
 
 // The courier is quicker with a lighter bottle.
 fn run_speed(sips: Sips) -> Int { 58 - sips / 3 }
-fn jump_speed(sips: Sips) -> Int { 102 - sips / 2 }
+
+pub fn jump_speed(sips: Sips) -> Int {
+  claim result > 0
+
+  102 - sips / 2
+}
 
 // The height of the highest thing under a body at `x`.
 pub fn floor_at(town: Town, x: Int) -> Int {

@@ -3,7 +3,7 @@ import ./bottle {
   Bottle, Serving, Thrust, full_sips, gas_per_psi, is_eruption_loss, is_in_the_red, max_psi,
   paid_for_blast, thrust_at,
 }
-import ./courier { Courier, Direction, Motion, body_width }
+import ./courier { Courier, Direction, Motion, body_width, jump_speed }
 import ./tip { Cents, Seconds, time_limit_seconds }
 import ./town { Town, shop_width, street_level }
 
@@ -89,23 +89,35 @@ pub fn Delivery.run(edit self, direction: Direction) {
 pub fn Delivery.stop(edit self) { @courier.stop() }
 
 pub fn Delivery.jump(edit self) {
+  claim if @stage is :on_roofs and old @courier.is_on_ground {
+    @courier.upward_speed == jump_speed(@bottle.sips)
+  }
+
   if @stage is :on_roofs { @courier.jump(@bottle.sips) }
 }
 
 pub fn Delivery.loosen_cap(edit self) -> Thrust {
   claim result
-    == if old @stage is :on_roofs and not (old self).is_cap_loose() {
+    == if old @stage is :on_roofs and old @cap_ticks == 0 {
       thrust_at((old @bottle).gauge())
     } else {
       0
     }
 
-  // The courier gets exactly that push, and pays for it in soda.
-  claim @courier.surge == old @courier.surge + result * @courier.facing.sign
+  // The courier gets exactly that push, forward and up. From a roof, it's on top of a jump.
+  claim @courier.surge
+    == old @courier.surge + if old @courier.facing is :right { result } else { -result }
+
+  claim if result > 0 and (old @courier.is_on_ground or (old @courier).has_footing()) {
+    @courier.upward_speed == jump_speed(@bottle.sips) + result
+  }
+
   claim if result > 0 and not (old @courier).has_footing() {
     @courier.upward_speed == old @courier.upward_speed + result
   }
 
+  // It's paid for in soda, and the next one has to wait for half a second.
+  claim if result > 0 { @cap_ticks == 20 }
   claim (@bottle.sips < old @bottle.sips) == (result > 0)
   claim if result > 0 { paid_for_blast(old @bottle, @bottle) } else { identical(self, old self) }
   claim if old @bottle.sips == 0 { identical(@courier, old @courier) }
@@ -153,6 +165,8 @@ pub fn Delivery.tick(edit self) -> Motion? {
   } else {
     @ticks_left == old @ticks_left - 1 and @is_over() == (@ticks_left == 0)
   }
+
+  claim if not (old self).is_over() { @cap_ticks == max(old @cap_ticks - 1, 0) }
 
   // Shaking alone never costs any soda.
   claim @bottle.sips == old @bottle.sips or @stage is :dropped
