@@ -38,6 +38,11 @@ pub fn Bottle.gauge(self) -> Psi {
 
 pub spec fn Bottle.is_more_shaken_than(self, other: Bottle) -> Bool { @gas > other.gas }
 
+// The pressure has changed by this many hundredths of a psi, unless it met an end of the gauge.
+pub spec fn has_gained(before: Bottle, after: Bottle, gas: Int) -> Bool {
+  after.gas == if before.sips == 0 { 0 } else { max(0, min(before.gas + gas, 100 * 100)) }
+}
+
 pub fn Bottle.shake(edit self, gas: Size) {
   claim @sips == old @sips
   claim @gauge() >= (old self).gauge()

@@ -51,6 +51,9 @@ pub fn jump_speed(sips: Sips) -> Int {
 
 // The height of the highest thing under a body at `x`.
 pub fn floor_at(town: Town, x: Int) -> Int {
+  claim every offset in 0..body_width { result >= town.height_at(x / 100 + offset) * 100 }
+  claim any offset in 0..body_width { result == town.height_at(x / 100 + offset) * 100 }
+
   column = x / units_per_pixel
   highest = max(town.height_at(column), max(town.height_at(column + 1), town.height_at(column + 2)))
   Int(highest) * units_per_pixel
@@ -93,9 +96,50 @@ pub fn Courier.boost(edit self, thrust: Thrust, sips: Sips) {
   @surge += thrust * @facing.sign
 }
 
+// Whether `motion` is what someone would say who saw the courier before and after a tick.
+pub spec fn is_true_report(motion: Motion, town: Town, before: Courier, after: Courier) -> Bool {
+  fall = gravity - before.upward_speed
+  floor = floor_at(town, after.x)
+  is_held_up = fall >= 0 and before.y - fall <= floor
+  match motion {
+    :stood => is_held_up and before.is_on_ground and after.x == before.x
+    :ran => is_held_up and before.is_on_ground and after.x != before.x
+    :landed(speed) => is_held_up and not before.is_on_ground and speed == fall
+    :flew => not is_held_up
+  }
+}
+
+spec fn is_in_town(town: Town, x: Int) -> Bool {
+  shop_width * 100 <= x <= (town.door() - body_width) * 100
+}
+
+// The courier is between the shop and the door, and is neither in a building nor standing on air.
+pub spec fn Courier.fits_in(self, town: Town) -> Bool {
+  floor = floor_at(town, @x)
+  is_in_town(town, @x) and if @is_on_ground { @y == floor } else { @y >= floor }
+}
+
 pub fn Courier.step(edit self, town: Town, sips: Sips) -> Motion {
   // The courier never ends up inside a building.
   claim @y >= floor_at(town, @x)
+  claim if (old self).fits_in(town) { @fits_in(town) }
+  claim is_true_report(result, town, old self, self)
+
+  // The speed in that report is the one at which the courier really moves.
+  claim @y == max(old @y + old @upward_speed - gravity, floor_at(town, @x))
+  claim if result is :flew {
+    not @is_on_ground and @upward_speed == old @upward_speed - gravity
+  }
+
+  claim if result is not :flew { @is_on_ground == (old @waiting_jump_ticks == 0) }
+
+  // On a roof, a courier who has stopped stands, and one who has set off runs if the way is level.
+  spec was_on_roof = old @is_on_ground and (old self).fits_in(town)
+  spec ahead = old @x + if old @facing is :right { run_speed(sips) } else { -run_speed(sips) }
+  claim if was_on_roof and not old @is_running { result is :stood }
+  claim if was_on_roof and old @is_running and is_in_town(town, ahead) {
+    if floor_at(town, ahead) == old @y { result is :ran and @x == ahead }
+  }
 
   (x_before, was_on_ground) = (@x, @is_on_ground)
   @move_sideways(town, sips)

@@ -1,9 +1,9 @@
 // One trip across town: the courier, the bottle and the clock, and what each does to the others.
 import ./bottle {
-  Bottle, Serving, Thrust, full_sips, gas_per_psi, is_eruption_loss, is_in_the_red, max_psi,
-  paid_for_blast, thrust_at,
+  Bottle, Serving, Thrust, full_sips, gas_per_psi, has_gained, is_eruption_loss, is_in_the_red,
+  max_psi, paid_for_blast, thrust_at,
 }
-import ./courier { Courier, Direction, Motion, body_width, jump_speed }
+import ./courier { Courier, Direction, Motion, body_width, is_true_report, jump_speed }
 import ./tip { Cents, Seconds, time_limit_seconds }
 import ./town { Town, shop_width, street_level }
 
@@ -22,6 +22,7 @@ const soft_landing_speed = 105
 const loose_cap_ticks = ticks_per_second / 2
 const ticks_to_climb_back = ticks_per_second * 3 / 2
 const doorstep_width = 8
+const starting_column = shop_width + 2
 
 type Ticks = Int where 0 <= it <= time_limit_ticks
 
@@ -40,6 +41,9 @@ pub type Delivery {
   claim @ticks_left > 0 or @stage is :served | :dropped
   // A bottle that never reached the door has nothing left to deliver.
   claim if @stage is :dropped { @bottle.sips == 0 }
+  // The courier stays in town, and out of the walls.
+  claim has_room_to_stand(@town)
+  claim @courier.fits_in(@town)
 
   // Nothing that the player does moves the clock, and only a boost touches the bottle.
   claim every method except [tick] { @ticks_left == old @ticks_left }
@@ -61,11 +65,19 @@ pub type Delivery {
 
 pub data Receipt { serving: Serving, tip: Cents }
 
+// The start of the trip and the top of each fire escape have to be short of the customer's door.
+fn has_room_to_stand(town: Town) -> Bool {
+  last_column = town.door() - body_width
+  starting_column <= last_column and town.buildings.all(building => building.left < last_column)
+}
+
 pub fn Delivery.new(take town: Town) -> Delivery {
+  require has_room_to_stand(town)
+
   claim result.bottle.sips == full_sips and result.seconds_left() == 60
   claim result.ticks_left == 60 * 40 and result.stage is :on_roofs
 
-  Delivery { courier: Courier.standing_at(town, shop_width + 2), bottle: Bottle.new(), town }
+  Delivery { courier: Courier.standing_at(town, starting_column), bottle: Bottle.new(), town }
 }
 
 pub fn Delivery.seconds_left(self) -> Seconds {
@@ -170,8 +182,19 @@ pub fn Delivery.tick(edit self) -> Motion? {
 
   // Shaking alone never costs any soda.
   claim @bottle.sips == old @bottle.sips or @stage is :dropped
+
+  // The pressure follows what the courier really did, and nothing else.
+  claim (result is not none) == (old @stage is :on_roofs)
+  claim if result is some(motion) { is_true_report(motion, @town, old @courier, @courier) }
+  claim if result is none and @stage is not :dropped { identical(@bottle, old @bottle) }
   claim if result is some(motion) and @stage is not :dropped {
     follows_motion(old @bottle, @bottle, motion)
+      and has_gained(old @bottle, @bottle, gas_from(motion))
+  }
+
+  // A player who stops on a roof can count on the pressure to settle.
+  claim if old @stage is :on_roofs and old @courier.is_on_ground and not old @courier.is_running {
+    result is some(:stood)
   }
 
   motion: Motion? = match @stage {
@@ -200,6 +223,16 @@ spec fn follows_motion(before: Bottle, after: Bottle, motion: Motion) -> Bool {
     :landed(speed) if speed > soft_landing_speed => has_risen
     :stood => before.is_more_shaken_than(after) or after.gauge() == 0
     :landed(_) | :flew => identical(after, before)
+  }
+}
+
+// In hundredths of a psi. At 40 ticks a second, 3 is 1.2 psi a second, and 10 is 4.
+spec fn gas_from(motion: Motion) -> Int {
+  match motion {
+    :ran => 3
+    :stood => -10
+    :landed(speed) if speed > 105 => 100 + (speed - 105) * 30
+    :landed(_) | :flew => 0
   }
 }
 
