@@ -28,7 +28,8 @@
   can be used in the air, at most once each half second. At 0 psi it does nothing and costs nothing.
 - An empty bottle has no pressure, so it can't erupt. It earns no tip.
 - An eruption's loss is rounded up to a whole sip, and the halved tip down to a cent.
-- A fall into an alley is a hard landing. After 1.5 seconds the courier is back at the start of the
-  roof before that alley, standing still. No soda is lost.
+- A hard landing adds at least 1 psi, and more the faster it is.
+- A fall into an alley is a hard landing, however low the roof. After 1.5 seconds the courier is
+  back at the start of the roof before that alley, standing still. No soda is lost.
 - A jump counts up to a tenth of a second after the edge of a roof or before a landing.
 - The best tip for each order lasts until the program ends. Nothing is saved.

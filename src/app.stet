@@ -49,7 +49,7 @@ pub fn App.tick(edit self) {
   if @trip.is_over() { return @play_ending() }
 
   had_soda = @trip.bottle.sips > 0
-  if @trip.tick() is some(:landed(speed)) and is_hard_landing(speed) {
+  if @trip.tick() is some(:landed(speed)) and is_hard_landing(speed, @trip.courier.altitude()) {
     @splashes.puff(@trip.courier, speed)
   }
 

@@ -188,8 +188,17 @@ pub fn Delivery.tick(edit self) -> Motion? {
   claim if result is some(motion) { is_true_report(motion, @town, old @courier, @courier) }
   claim if result is none and @stage is not :dropped { identical(@bottle, old @bottle) }
   claim if result is some(motion) and @stage is not :dropped {
-    follows_motion(old @bottle, @bottle, motion)
-      and has_gained(old @bottle, @bottle, gas_from(motion))
+    follows_motion(old @bottle, @bottle, motion, @courier.y)
+      and has_gained(old @bottle, @bottle, gas_from(motion, @courier.y))
+  }
+
+  // Reaching the street is a fall, and the climb back takes a second and a half.
+  claim if old @stage is :on_roofs and not @is_over() {
+    if @courier.y == 0 { @stage is :in_alley(60) } else { @stage is :on_roofs }
+  }
+
+  claim if old @stage is :in_alley(ticks) and not @is_over() {
+    if ticks > 1 { @stage is :in_alley(left) and left == ticks - 1 } else { @stage is :on_roofs }
   }
 
   // A player who stops on a roof can count on the pressure to settle.
@@ -216,22 +225,23 @@ pub fn Delivery.tick(edit self) -> Motion? {
   motion
 }
 
-spec fn follows_motion(before: Bottle, after: Bottle, motion: Motion) -> Bool {
+spec fn follows_motion(before: Bottle, after: Bottle, motion: Motion, y: Int) -> Bool {
   has_risen = after.is_more_shaken_than(before) or after.gauge() == max_psi or after.sips == 0
   match motion {
     :ran => has_risen
-    :landed(speed) if speed > soft_landing_speed => has_risen
+    :landed(speed) if speed > soft_landing_speed or y == street_level => has_risen
     :stood => before.is_more_shaken_than(after) or after.gauge() == 0
     :landed(_) | :flew => identical(after, before)
   }
 }
 
 // In hundredths of a psi. At 40 ticks a second, 3 is 1.2 psi a second, and 10 is 4.
-spec fn gas_from(motion: Motion) -> Int {
+spec fn gas_from(motion: Motion, y: Int) -> Int {
   match motion {
     :ran => 3
     :stood => -10
     :landed(speed) if speed > 105 => 100 + (speed - 105) * 30
+    :landed(_) if y == 0 => 100
     :landed(_) | :flew => 0
   }
 }
@@ -243,7 +253,7 @@ fn Delivery.move_courier(edit self) -> Motion {
   match motion {
     :stood => @bottle.settle(settling_per_tick)
     :ran => @bottle.shake(shake_per_running_tick)
-    :landed(speed) => @bottle.shake(landing_shake(speed))
+    :landed(speed) => @bottle.shake(landing_shake(speed, @courier.altitude()))
     :flew => {}
   }
 
@@ -251,12 +261,15 @@ fn Delivery.move_courier(edit self) -> Motion {
   motion
 }
 
-pub fn is_hard_landing(speed: Size) -> Bool { speed > soft_landing_speed }
+// A fall into an alley is always hard, though from a low roof it's no faster than a jump.
+pub fn is_hard_landing(speed: Size, altitude: Int) -> Bool {
+  speed > soft_landing_speed or altitude == street_level
+}
 
 // Any hard landing shows on the gauge, by 1 psi at least.
-fn landing_shake(speed: Size) -> Size {
-  if not is_hard_landing(speed) { return 0 }
-  gas_per_psi + (speed - soft_landing_speed) * shake_per_landing_speed
+fn landing_shake(speed: Size, altitude: Int) -> Size {
+  if not is_hard_landing(speed, altitude) { return 0 }
+  gas_per_psi + max(speed - soft_landing_speed, 0) * shake_per_landing_speed
 }
 
 fn Delivery.climb_back(edit self, ticks: Ticks) {

@@ -58,6 +58,29 @@ test "a fall costs time and shakes the bottle, and then the courier is back on t
   expect (trip.courier.column(), trip.courier.altitude(), trip.bottle.sips) == (14, 12, 24)
 }
 
+test "a fall into an alley is a hard landing, even from a low roof" {
+  height = u8(each(1..=12))
+  place = Town.new([Plan { gap: 0, width: 40, height }, Plan { gap: 30, width: 60, height }])
+  var trip = after_running(place, 48)
+  expect not trip.courier.is_on_ground
+  before = trip.bottle.gauge()
+  trip.wait(20)
+  expect trip.stage is :in_alley(_) and trip.bottle.gauge() > before
+}
+
+test "a jump that ends at its own height adds nothing, however light the bottle" {
+  var trip = Delivery.new(step_down)
+  for _ in 0..each(0..8) {
+    trip.bottle.shake(10 * gas_per_psi)
+    _ = trip.bottle.blast()
+  }
+
+  before = trip.bottle
+  trip.jump()
+  while trip.tick() is some(:flew) {}
+  expect trip.courier.is_on_ground and trip.bottle == before
+}
+
 test "the bell only rings from the doorstep" {
   var trip = after_running(step_down, 145)
   trip.ring_bell()
