@@ -6,6 +6,9 @@
   still delivers. Anywhere else the bottle is dropped, and all that's in it counts as sprayed.
 - **What does a lighter bottle do?** It can't change a boost, which the gauge decides. Here it
   makes the courier run a little faster and jump a little higher.
+- **Should a BOOST sign warn of too much pressure?** Here it's green from its reading up, which
+  means that the boost won't fall short. With about 40 psi too many, a courier who keeps running can
+  fly over the whole of the next roof, and into the alley after it.
 
 ## Rules that must always hold
 1. Every sip is accounted for: what I deliver plus what I spray is what I started with.

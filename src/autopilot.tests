@@ -25,3 +25,15 @@ pub fn Autopilot.choose(self, trip: Delivery) -> Move {
 
   :wait
 }
+
+pub fn Autopilot.play_tick(self, edit trip: Delivery) {
+  match @choose(trip) {
+    :run => trip.run(:right)
+    :jump => trip.jump()
+    :boost => _ = trip.loosen_cap()
+    :ring => trip.ring_bell()
+    :wait => {}
+  }
+
+  _ = trip.tick()
+}

@@ -6,15 +6,7 @@ import ./delivery { Delivery }
 fn play_without_falling(route: Route, pilot: Autopilot) -> Delivery {
   var trip = Delivery.new(route.town())
   while not trip.is_over() {
-    match pilot.choose(trip) {
-      :run => trip.run(:right)
-      :jump => trip.jump()
-      :boost => _ = trip.loosen_cap()
-      :ring => trip.ring_bell()
-      :wait => {}
-    }
-
-    _ = trip.tick()
+    pilot.play_tick(edit trip)
     expect trip.stage is not :in_alley(_)
   }
 
@@ -32,13 +24,18 @@ test "on every route, ringing the bell on arrival soaks the customer" {
   expect trip.receipt() is some(receipt) and receipt.serving.has_erupted
 }
 
-// Whether a leap from `lead` pixels before an edge gets over the alley to the building at `index`.
-fn clears(place: Town, index: Int, lead: Int, reading: Psi, sips: Sips) -> Bool {
+// Returns the courier after a leap from `lead` pixels before the alley to the building at `index`.
+fn leap(place: Town, index: Int, lead: Int, reading: Psi, sips: Sips) -> Courier {
   var runner = Courier.standing_at(place, place.buildings[index - 1].right - 1 - lead)
   runner.run(:right)
   runner.jump(sips)
   runner.boost(thrust_at(reading), sips)
   while runner.step(place, sips) is :flew {}
+  runner
+}
+
+fn clears(place: Town, index: Int, lead: Int, reading: Psi, sips: Sips) -> Bool {
+  runner = leap(place, index, lead, reading, sips)
   runner.altitude() > 0 and runner.column() + body_width > place.buildings[index].left
 }
 
@@ -51,6 +48,18 @@ test "a sign's reading is enough, and a plain jump will do just where there's no
         expect clears(place, index, lead, sign else 0, sips)
         expect clears(place, index, lead, 0, sips) == (sign is none)
       }
+    }
+  }
+}
+
+test "no reading above a sign's falls short, and up to 30 psi more still lands on a roof" {
+  place = each(Route.all).town()
+  (lead, sips) = (each(0..4), 3 * each(0..8))
+  for index, building in place.buildings {
+    sign = building.boost else continue
+    for reading in sign..=100 {
+      expect leap(place, index, lead, reading, sips).column() + body_width > building.left
+      if reading <= sign + 30 { expect clears(place, index, lead, reading, sips) }
     }
   }
 }

@@ -1,0 +1,96 @@
+// These tests find things on the screen by their color, starting from the courier, so they share
+// none of the camera's arithmetic.
+import extra/tui { Color }
+import ./autopilot { Autopilot }
+import ./routes { Route }
+import ./screenshot { Screenshot }
+
+const trouser_blue: Color = :numbered(27)
+const orange: Color = :numbered(208)
+const green: Color = :numbered(120)
+const yellow: Color = :numbered(220)
+const black: Color = :numbered(16)
+
+// `x` and `y` are the pixel of roof under the courier's heel.
+type Sight { shot: Screenshot, zoom: Int, x: Int, y: Int }
+
+fn look(route: Route, trip: Delivery, zoom: Int = 1) -> Sight {
+  var frame = Frame.new((80 * zoom, 21 * zoom))
+  draw(edit frame, App { route, trip })
+  shot = Screenshot(frame)
+  (x, hip) = shot.find_pixel(trouser_blue) else panic("the courier is out of sight")
+  Sight { shot, zoom, x, y: hip + 2 * zoom }
+}
+
+fn Sight.roof(self, ahead: Int) -> Color { @shot.pixel(@x + ahead * @zoom, @y) }
+
+// Returns the words in black on the wall below the courier, and the color behind them.
+fn Sight.sign(self) -> (Text, Color)? {
+  row = (@y + 3 * @zoom - 1) / 2
+  var columns = List<Int>()
+  for column in @x - 16 * @zoom..@x + 4 * @zoom {
+    if @shot.cell(column, row).style.color == black { columns.push(column) }
+  }
+
+  first = try columns.first()
+  (@shot.text(first, row, columns.size), @shot.cell(first, row).style.background)
+}
+
+// Plays on until the courier's heel is at this column.
+fn play_until(edit trip: Delivery, column: Int) {
+  while trip.courier.column() < column and not trip.is_over() {
+    Autopilot { lead: 0 }.play_tick(edit trip)
+  }
+
+  expect trip.courier.column() == column and trip.courier.is_on_ground
+}
+
+test "just the edges that take a boost have a sign, and orange on their last four pixels" {
+  (route, zoom) = (each(Route.all), each(1, 2))
+  buildings = route.town().buildings
+  roof: Color = :numbered(art.palette(route).roof)
+  var trip = Delivery.new(route.town())
+  for index in 1..buildings.size {
+    play_until(edit trip, buildings[index - 1].right - 1)
+    (sight, boost) = (look(route, trip, zoom), buildings[index].boost)
+    expect sight.sign() == boost.map(reading => (" BOOST {reading} psi ", green))
+    for ahead in -19..=0 {
+      expect sight.roof(ahead) == if boost is not none and ahead > -4 { orange } else { roof }
+    }
+
+    expect sight.roof(1) != orange and sight.roof(1) != roof
+  }
+}
+
+// Stands by a sign until the gauge reads 0, and checks its color at each reading. Returns the trip
+// as it was at the lowest reading that made the sign green.
+fn watch_sign(route: Route, take trip: Delivery) -> Delivery {
+  var last_green: Delivery? = none
+  trip.stop()
+  loop {
+    (words, color) = look(route, trip).sign() else panic("there's no sign")
+    needed = words.words().get(1)?.to_int() else panic("there's no reading in {words}")
+    reading = trip.bottle.gauge()
+    expect color == if reading >= needed { green } else { yellow }
+    if color == green { last_green = trip }
+    if reading == 0 { return last_green else panic("the sign was never green") }
+    while trip.bottle.gauge() == reading { _ = trip.tick() }
+  }
+}
+
+test "a sign is green from its reading up, and a boost from the orange strip then gets across" {
+  (route, lead) = (each(Route.all), each(0..4))
+  buildings = route.town().buildings
+  var trip = Delivery.new(route.town())
+  for index, building in buildings {
+    if building.boost is none { continue }
+    play_until(edit trip, buildings[index - 1].right - 1 - lead)
+    expect look(route, trip).roof(0) == orange
+
+    var leap = watch_sign(route, trip)
+    leap.run(:right)
+    _ = leap.loosen_cap()
+    while leap.tick() is some(:flew) {}
+    expect leap.stage is :on_roofs and building.left - 3 < leap.courier.column() < building.right
+  }
+}
