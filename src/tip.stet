@@ -8,7 +8,11 @@ pub type Seconds = Int where 0 <= it <= time_limit_seconds
 pub type Cents = Size
 
 // Each second to spare adds a cent to what every sip earns.
-pub fn cents_per_sip(seconds_left: Seconds) -> Cents { base_cents_per_sip + seconds_left }
+pub fn cents_per_sip(seconds_left: Seconds) -> Cents {
+  claim result == 10 + seconds_left
+
+  base_cents_per_sip + seconds_left
+}
 
 pub fn tip(sips: Sips, seconds_left: Seconds, has_erupted: Bool) -> Cents {
   claim result == sips * (10 + seconds_left) / if has_erupted { 2 } else { 1 }

@@ -1,0 +1,111 @@
+import ./delivery { Delivery }
+import ./town { Plan, Town }
+
+// The trip starts on the doorstep, so the bell can be rung at any time.
+const next_door = Town.new([Plan { gap: 0, width: 45, height: 10 }])
+
+// Returns the card's lines, without the blank ones.
+fn card(state: App) -> List<Text> {
+  var frame = Frame.new((80, 21))
+  draw(edit frame, state)
+  frame.text().lines().map(line => Text(line.trim())).filter(line => not line.is_empty())
+}
+
+fn receipt_card(trip: Delivery) -> List<Text> {
+  card(App { route: :morning, trip, mode: :playing, ending_ticks_left: 0 })
+}
+
+// Reads the amount on the line that starts with `name`, without the help of `dollars`.
+fn cents_on(lines: [Text], name: Str) -> Int? {
+  line = try lines.first_where(each => each.starts_with("{name}."))
+  (whole, some(cents)) = (try line.cut('$').1).cut('.') else return none
+  if cents.size != 2 { return none }
+  (try whole.to_int()) * 100 + try cents.to_int()
+}
+
+fn wait(edit trip: Delivery, ticks: Int) {
+  for _ in 0..ticks { _ = trip.tick() }
+}
+
+// Runs to and fro on the doorstep, which builds pressure.
+fn pace(edit trip: Delivery, seconds: Int) {
+  for _ in 0..seconds * 4 {
+    trip.run(:right)
+    wait(edit trip, 5)
+    trip.run(:left)
+    wait(edit trip, 5)
+  }
+}
+
+test "at every second, the receipt's price for a sip is right, and multiplies out to its tip" {
+  (seconds_left, boosts) = (each(0..=60), each(0..=2))
+  if seconds_left > 60 - boosts { return }
+
+  var trip = Delivery.new(next_door)
+  for second in 0..60 - seconds_left {
+    if second < boosts { _ = trip.loosen_cap() }
+    wait(edit trip, 40)
+  }
+
+  trip.ring_bell()
+  (lines, sips) = (receipt_card(trip), 24 - 3 * boosts)
+  expect lines.any(line => line.starts_with("Delivered.") and line.ends_with(".{sips} sips"))
+  expect cents_on(lines, "With {seconds_left} s left, a sip earns") == 10 + seconds_left
+  expect cents_on(lines, "TIP") == sips * (10 + seconds_left)
+}
+
+test "the receipt for a delivery" {
+  var trip = Delivery.new(next_door)
+  pace(edit trip, 10)
+  trip.ring_bell()
+  expect receipt_card(trip) == [
+    "PSSHT. DELIVERED!",
+    "Mrs. Okafor:",
+    "\"Ahh. Now that's a soda!\"",
+    "Delivered..........................24 sips",
+    "Sprayed.............................0 sips",
+    "Opened at...........................22 psi",
+    "With 50 s left, a sip earns..........$0.60",
+    "TIP.................................$14.40",
+    "Best here...........................$14.40",
+  ]
+}
+
+test "the receipt for an eruption" {
+  var trip = Delivery.new(next_door)
+  pace(edit trip, 35)
+  trip.ring_bell()
+  expect receipt_card(trip) == [
+    "KA-FOOSH! IT ERUPTED.",
+    "Mrs. Okafor:",
+    "\"It's in my EARS!\"",
+    "Delivered..........................11 sips",
+    "Sprayed............................13 sips",
+    "Opened at...........................52 psi",
+    "With 25 s left, a sip earns..........$0.35",
+    "Soaked customer...............half the tip",
+    "TIP..................................$1.92",
+    "Best here............................$1.92",
+  ]
+}
+
+test "the receipt for a dropped bottle" {
+  var trip = App.new().trip
+  wait(edit trip, 2400)
+  expect receipt_card(trip) == [
+    "TIME'S UP. YOU DROPPED THE BOTTLE.",
+    "Mrs. Okafor:",
+    "\"Forget it. I'll have tea.\"",
+    "Delivered...........................0 sips",
+    "Sprayed............................24 sips",
+    "TIP..................................$0.00",
+    "Best here............................$0.00",
+  ]
+}
+
+test "the order card gives the numbers that the game plays by" {
+  lines = card(App.new())
+  expect lines.has("Order 1 of 3: 24 sips, in one minute, to")
+  expect lines.has("B loosens the cap: 3 sips for a boost")
+  expect lines.has("At 50 psi or more, it erupts at the door.")
+}
