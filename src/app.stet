@@ -27,6 +27,9 @@ pub fn App.new() -> App {
 }
 
 pub fn App.take_order(edit self, route: Route) {
+  // Every try gets a full bottle and a full minute, which hasn't started yet.
+  claim @trip.bottle.sips == 24 and @trip.ticks_left == 60 * 40 and @mode is :briefing
+
   @best_tips[@route] = @best_tip()
   self = App { route, trip: Delivery.new(route.town()), best_tips: @best_tips }
 }

@@ -91,6 +91,9 @@ pub fn Delivery.is_over(self) -> Bool { @stage is :served | :dropped }
 pub fn Delivery.is_cap_loose(self) -> Bool { @cap_ticks > 0 }
 
 pub fn Delivery.is_on_doorstep(self) -> Bool {
+  // The courier is 3 pixels wide, and has to stand within 8 of the door.
+  claim result == (@courier.is_on_ground and @courier.x >= (@town.door() - 11) * 100)
+
   @courier.is_on_ground and @courier.column() + body_width >= @town.door() - doorstep_width
 }
 
@@ -170,6 +173,15 @@ pub fn Delivery.receipt(self) -> Receipt? {
   Receipt { serving, tip: tip.tip(serving.delivered, @seconds_left(), serving.has_erupted) }
 }
 
+// This counts the soda that an eruption takes, as well as the halved tip.
+pub proof fn a_better_trip_never_pays_less(better: Delivery, worse: Delivery) {
+  require better.ticks_left >= worse.ticks_left
+  require better.bottle.sips >= worse.bottle.sips
+  require better.bottle.gauge() < 50 or better.bottle.gauge() <= worse.bottle.gauge()
+
+  claim if better.receipt() is some(high) and worse.receipt() is some(low) { high.tip >= low.tip }
+}
+
 // Returns what the courier did, which is nothing while in an alley or once the trip is over.
 pub fn Delivery.tick(edit self) -> Motion? {
   claim if (old self).is_over() {
@@ -179,6 +191,9 @@ pub fn Delivery.tick(edit self) -> Motion? {
   }
 
   claim if not (old self).is_over() { @cap_ticks == max(old @cap_ticks - 1, 0) }
+
+  // When time runs out, the bottle is only dropped short of the doorstep.
+  claim if not (old self).is_over() and @is_over() { (@stage is :served) == @is_on_doorstep() }
 
   // Shaking alone never costs any soda.
   claim @bottle.sips == old @bottle.sips or @stage is :dropped
