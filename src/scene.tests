@@ -94,3 +94,23 @@ test "a sign is green from its reading up, and a boost from the orange strip the
     expect leap.stage is :on_roofs and building.left - 3 < leap.courier.column() < building.right
   }
 }
+
+test "the roofs and chimneys are drawn just where the courier can stand" {
+  route = each(Route.all)
+  place = route.town()
+  var frame = Frame.new((place.door(), 20))
+  var view = Picture.covering(frame)
+  draw_town(edit view, place, art.palette(route))
+  view.paint(edit frame)
+
+  shot = Screenshot(frame)
+  blank: Color = :numbered(0)
+  for column in town.shop_width..place.door() {
+    var height = 40
+    while height > 0 and shot.pixel(column, 40 - height) == blank { height -= 1 }
+
+    // An alley has nothing in it but the trash.
+    solid = place.height_at(column)
+    expect if solid == 0 { height <= art.trash_heap.size } else { height == solid }
+  }
+}

@@ -1,0 +1,17 @@
+import ./screenshot { Screenshot }
+
+test "at every reading, the gauge shows red just when the bottle would erupt" {
+  reading = each(0..=100)
+  var frame = Frame.new((40, 1))
+  draw_gauge(edit frame, reading)
+  shot = Screenshot(frame)
+  expect shot.text(7, 0, 7).trim() == "{reading} psi"
+  expect (shot.cell(9, 0).style.color == :red) == (reading >= 50)
+
+  // The bar has a cell for each 5 psi, and its second half is red.
+  lit_cells = if reading == 0 { 0 } else { min(reading / 5 + 1, 20) }
+  expect shot.text(16, 0, 20) == "█".repeat(lit_cells) + "░".repeat(20 - lit_cells)
+  for index in 0..20 {
+    expect shot.cell(16 + index, 0).style.color == if index < 10 { :green } else { :red }
+  }
+}
