@@ -58,6 +58,13 @@ pub type Delivery {
 
   claim every pub method except [tick, ring_bell] { @stage == old @stage }
 
+  // No other control gives a push, so an empty bottle leaves just a plain jump.
+  claim every pub method except [tick, loosen_cap] {
+    @courier.surge == old @courier.surge
+      and (@courier.upward_speed == old @courier.upward_speed
+        or ((old @courier).has_footing() and @courier.upward_speed == jump_speed(@bottle.sips)))
+  }
+
   // Once the trip is over, nothing changes what the customer got or paid.
   claim every pub method {
     if (old self).is_over() { identical(@receipt(), (old self).receipt()) }
@@ -98,10 +105,16 @@ pub fn Delivery.is_on_doorstep(self) -> Bool {
 }
 
 pub fn Delivery.run(edit self, direction: Direction) {
+  claim if @stage is :on_roofs { @courier.is_running and @courier.facing == direction }
+
   if @stage is :on_roofs { @courier.run(direction) }
 }
 
-pub fn Delivery.stop(edit self) { @courier.stop() }
+pub fn Delivery.stop(edit self) {
+  claim not @courier.is_running
+
+  @courier.stop()
+}
 
 pub fn Delivery.jump(edit self) {
   claim if @stage is :on_roofs and old @courier.is_on_ground {
