@@ -20,27 +20,53 @@ It looks best with 256 colors, at 80 by 24 or larger.
 | N | Take the next order, except in the middle of a run |
 
 A BOOST sign gives a reading that will get you across, if you run and press B on the orange strip.
+It turns from yellow to green once the gauge reads that much. Far more can carry you past the next
+roof.
 
 Each sip that you deliver earns 10 cents, plus a cent for each second left. If the gauge reads 50
 psi or more when the bottle is opened, it erupts: that many percent of the soda is lost, and the tip
 is halved. So at the door, it can pay to wait.
 
 ## What's proved
-- Sips in the bottle plus sips sprayed is always 24, and so is delivered plus sprayed at the end.
-- A boost's push depends only on the gauge's reading, and a higher reading pushes harder. It always
-  costs soda, and an empty bottle gives none.
-- The bottle erupts just when the gauge reads 50 or more. Otherwise the customer gets all that's
-  left in it.
-- Running and hard landings raise the pressure, unless it's at the top or the bottle is empty, and
-  standing lowers it until the gauge reads 0. Telling which of those the courier did is only tested.
-- The tip follows the formula above. More soda, more time or no eruption never lowers it.
-- A trip ends within 60 seconds of the game's clock. That this keeps real time is only tested.
-- No step leaves the courier's feet below the roof under them. The roofs' heights are only tested.
+These hold for the game's state. No proof covers the keys or the screen.
+
+- **Soda.** Sips in the bottle plus sips sprayed is always 24, and so is delivered plus sprayed at
+  the end. Only a boost, an eruption or running out of time costs any.
+- **A boost's push** depends only on the gauge's reading, and a higher reading pushes harder. The
+  courier gets all of it, forward and up, and from a roof it's on top of a plain jump. An empty
+  bottle gives none, and nor does any other control. How far a push carries is only tested.
+- **A boost's cost** is 3 sips and a quarter of the gauge's reading, and the last sips take all the
+  pressure with them. The next boost has to wait for half a second. One that gives no push is free.
+- **The door.** The bottle erupts just when the gauge reads 50 or more, and loses that many percent
+  of its soda, rounded up to a sip. Otherwise the customer gets all that's left in it.
+- **Pressure.** Running adds 1.2 psi a second, a hard landing adds at least 1, and standing takes
+  off 4 a second, as far as the ends of the gauge. Flying and soft landings change nothing, and an
+  empty bottle stays at 0. Starting a run, stopping and taking off don't themselves touch the bottle.
+- **What the courier did.** Standing, running, flying, landing and a landing's speed all agree with
+  how the courier really moved. A landing in the street is always hard. That a jump which ends at
+  its own height is soft is only tested.
+- **The tip** follows the formula above. More soda, more time, less pressure or no eruption never
+  lowers it, and it can't change once the trip is over.
+- **The minute.** A trip starts with 2,400 ticks, at 40 a second. Each tick takes off one, and
+  running, stopping, jumping, boosting and ringing leave the clock alone. The trip ends when none
+  are left, or earlier by the bell on the doorstep. That the ticks keep real time, and stop for a
+  pause, is only tested.
+- **The roofs.** The courier stays between the shop and the door, and is never inside a building or
+  standing on air. That the roofs' heights match each route's plan is only tested.
 
 ## What's only tested
-The jumps, falls and the doorstep; that every route can be delivered without an eruption; that the
-signs are right; the keys; and that the screen shows the true gauge, soda and tip. Indexes and
-arithmetic that the compiler couldn't prove safe are checked at run time.
+- The height and length of jumps, the grace for an early or late one, and which roof a fall leads
+  back to.
+- That every route can be delivered without an eruption.
+- The BOOST signs, as read from the picture: their readings, their colors and their orange strips,
+  and that a boost from each pixel of a strip gets across at the lowest reading that's green.
+- That the roofs are drawn where they are, and that the meters and the receipt show the true gauge,
+  soda, time and tip.
+- The keys, the pause and the best tips.
+
+## What's checked at run time
+That a town has room for the courier short of the door, as each trip starts; that there's a roof to
+climb back to after a fall; and any index or arithmetic that the compiler couldn't prove safe.
 
 ## The code
 | In src/ | What it has |
