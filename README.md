@@ -41,7 +41,7 @@ These hold for the game's state. No proof covers the keys or the screen.
   of its soda, rounded up to a sip. Otherwise the customer gets all that's left in it.
 - **Pressure.** Running adds 1.2 psi a second, a hard landing adds at least 1, and standing takes
   off 4 a second, as far as the ends of the gauge. Flying and soft landings change nothing, and an
-  empty bottle stays at 0. Starting a run, stopping and taking off don't themselves touch the bottle.
+  empty bottle stays at 0. The controls to run, stop and jump don't themselves touch the bottle.
 - **What the courier did.** Standing, running, flying, landing and a landing's speed all agree with
   how the courier really moved. A landing in the street is always hard. That a jump which ends at
   its own height is soft is only tested.

@@ -89,6 +89,21 @@ test "the receipt for an eruption" {
   ]
 }
 
+test "eight boosts empty the bottle, a ninth does nothing, and the receipt shows no tip" {
+  var trip = Delivery.new(next_door)
+  pace(edit trip, 30)
+  for boost in 1..=9 {
+    expect (trip.loosen_cap() > 0) == (boost <= 8)
+    expect trip.bottle.sips == max(24 - 3 * boost, 0)
+    wait(edit trip, 80)
+  }
+
+  trip.ring_bell()
+  lines = receipt_card(trip)
+  expect lines[0] == "NOT A DROP LEFT." and cents_on(lines, "TIP") == 0
+  expect lines.has("Sprayed............................24 sips")
+}
+
 test "the receipt for a dropped bottle" {
   var trip = App.new().trip
   wait(edit trip, 2400)
