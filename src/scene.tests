@@ -24,6 +24,15 @@ fn look(route: Route, trip: Delivery, zoom: Int = 1) -> Sight {
 
 fn Sight.roof(self, ahead: Int) -> Color { @shot.pixel(@x + ahead * @zoom, @y) }
 
+fn Sight.has_foot_on_strip(self) -> Bool {
+  for ahead in -4..8 {
+    is_foot = @shot.pixel(@x + ahead * @zoom, @y - 1) == trouser_blue
+    if is_foot and @roof(ahead) == orange { return true }
+  }
+
+  false
+}
+
 // Returns the words in black on the wall below the courier, and the color behind them.
 fn Sight.sign(self) -> (Text, Color)? {
   row = (@y + 3 * @zoom - 1) / 2
@@ -93,6 +102,18 @@ test "a sign is green from its reading up, and a boost from the orange strip the
     while leap.tick() is some(:flew) {}
     expect leap.stage is :on_roofs and building.left - 3 < leap.courier.column() < building.right
   }
+}
+
+test "a boost as the front foot reaches the strip gets across sunset's first wide alley" {
+  buildings = Route.sunset.town().buildings
+  var trip = Delivery.new(Route.sunset.town())
+  play_until(edit trip, buildings[6].right - 8)
+  while not look(:sunset, trip).has_foot_on_strip() { _ = trip.tick() }
+  expect look(:sunset, trip).sign()?.1 == green
+
+  _ = trip.loosen_cap()
+  while trip.tick() is some(:flew) {}
+  expect trip.stage is :on_roofs and trip.courier.altitude() == buildings[7].height
 }
 
 test "the roofs and chimneys are drawn just where the courier can stand" {
