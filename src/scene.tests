@@ -87,14 +87,25 @@ fn watch_sign(route: Route, take trip: Delivery) -> Delivery {
   }
 }
 
-test "a sign is green from its reading up, and a boost from the orange strip then gets across" {
-  (route, lead) = (each(Route.all), each(0..4))
+// The legs are drawn further apart for a run.
+fn looks_on_strip(route: Route, take trip: Delivery) -> Bool {
+  if look(route, trip).has_foot_on_strip() { return true }
+  trip.stop()
+  look(route, trip).has_foot_on_strip()
+}
+
+test "a sign is green from its reading up, and a boost with a foot on its strip then gets across" {
+  (route, lead) = (each(Route.all), each(0..8))
   buildings = route.town().buildings
   var trip = Delivery.new(route.town())
   for index, building in buildings {
     if building.boost is none { continue }
     play_until(edit trip, buildings[index - 1].right - 1 - lead)
-    expect look(route, trip).roof(0) == orange
+    if not looks_on_strip(route, trip) {
+      // The player has at least four pixels in which to press B.
+      expect lead >= 4
+      continue
+    }
 
     var leap = watch_sign(route, trip)
     leap.run(:right)
