@@ -19,9 +19,9 @@ It looks best with 256 colors, at 80 by 24 or larger.
 | P, R, Q | Pause, restart, quit |
 | N | Take the next order, except in the middle of a run |
 
-A BOOST sign gives a reading that will get you across, if you run and press B on the orange strip.
-It turns from yellow to green once the gauge reads that much. Far more can carry you past the next
-roof.
+A BOOST sign gives a reading that will get you across, if you run and press B with a foot on the
+orange strip. It turns from yellow to green once the gauge reads that much. Far more can carry you
+past the next roof.
 
 Each sip that you deliver earns 10 cents, plus a cent for each second left. If the gauge reads 50
 psi or more when the bottle is opened, it erupts: that many percent of the soda is lost, and the tip
@@ -59,7 +59,7 @@ These hold for the game's state. No proof covers the keys or the screen.
   back to.
 - That every route can be delivered without an eruption.
 - The BOOST signs, as read from the picture: their readings, their colors and their orange strips,
-  and that a boost from each pixel of a strip gets across at the lowest reading that's green.
+  and that a boost with either foot on a strip gets across at the lowest reading that's green.
 - That the roofs are drawn where they are, and that the meters and the receipt show the true gauge,
   soda, time and tip.
 - The keys, the pause and the best tips.

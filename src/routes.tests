@@ -54,7 +54,7 @@ test "a sign's reading is enough, and a plain jump will do just where there's no
 
 test "no reading above a sign's falls short, and up to 30 psi more still lands on a roof" {
   place = each(Route.all).town()
-  (lead, sips) = (each(0..4), 3 * each(0..8))
+  (lead, sips) = (each(0..5), 3 * each(0..8))
   for index, building in place.buildings {
     sign = building.boost else continue
     for reading in sign..=100 {

@@ -91,9 +91,10 @@ fn draw_building(edit view: Picture, building: Building, index: Int, palette: Pa
   }
 }
 
-// Marks the stretch of roof from which a sign's reading is enough.
+// A sign's reading is enough once either foot is on this strip. The front foot gets there while the
+// heel is still 3 pixels short of it.
 fn draw_launch_strip(edit view: Picture, building: Building) {
-  view.fill(building.right - 4, building.height - 1, 4, 1, art.soda_ink)
+  view.fill(building.right - 2, building.height - 1, 2, 1, art.soda_ink)
 }
 
 fn draw_courier(edit view: Picture, trip: Delivery) {

@@ -54,7 +54,7 @@ fn play_until(edit trip: Delivery, column: Int) {
   expect trip.courier.column() == column and trip.courier.is_on_ground
 }
 
-test "just the edges that take a boost have a sign, and orange on their last four pixels" {
+test "just the edges that take a boost have a sign, and orange on their last two pixels" {
   (route, zoom) = (each(Route.all), each(1, 2))
   buildings = route.town().buildings
   roof: Color = :numbered(art.palette(route).roof)
@@ -64,7 +64,7 @@ test "just the edges that take a boost have a sign, and orange on their last fou
     (sight, boost) = (look(route, trip, zoom), buildings[index].boost)
     expect sight.sign() == boost.map(reading => (" BOOST {reading} psi ", green))
     for ahead in -19..=0 {
-      expect sight.roof(ahead) == if boost is not none and ahead > -4 { orange } else { roof }
+      expect sight.roof(ahead) == if boost is not none and ahead > -2 { orange } else { roof }
     }
 
     expect sight.roof(1) != orange and sight.roof(1) != roof
