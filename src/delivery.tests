@@ -81,6 +81,25 @@ test "a jump that ends at its own height adds nothing, however light the bottle"
   expect trip.courier.is_on_ground and trip.bottle == before
 }
 
+test "a level jump that only just reaches the next roof adds nothing" {
+  place =
+    Town.new([Plan { gap: 0, width: 30, height: 22 }, Plan { gap: 11, width: 60, height: 22 }])
+
+  var trip = Delivery.new(place)
+  for _ in 0..5 {
+    trip.bottle.shake(10 * gas_per_psi)
+    _ = trip.bottle.blast()
+  }
+
+  trip.run(:right)
+  trip.wait(8)
+  before = trip.bottle
+  trip.jump()
+  while trip.tick() is some(:flew) {}
+  expect (trip.courier.column(), trip.courier.altitude()) == (39, 22)
+  expect trip.bottle == before
+}
+
 test "the bell only rings from the doorstep" {
   var trip = after_running(step_down, 145)
   trip.ring_bell()
