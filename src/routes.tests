@@ -1,7 +1,7 @@
 import ./autopilot { Autopilot }
 import ./bottle { Psi, Sips, thrust_at }
 import ./courier { Courier, body_width }
-import ./delivery { Delivery }
+import ./delivery { Delivery, is_hard_landing }
 
 fn play_without_falling(route: Route, pilot: Autopilot) -> Delivery {
   var trip = Delivery.new(route.town())
@@ -60,6 +60,32 @@ test "no reading above a sign's falls short, and up to 30 psi more still lands o
     for reading in sign..=100 {
       expect leap(place, index, lead, reading, sips).column() + body_width > building.left
       if reading <= sign + 30 { expect clears(place, index, lead, reading, sips) }
+    }
+  }
+}
+
+// Returns the courier and the landing's speed, after a plain jump that turns back at `turn_tick`.
+fn land_jump(take runner: Courier, place: Town, sips: Sips, turn_tick: Int) -> (Courier, Size) {
+  runner.run(:right)
+  runner.jump(sips)
+  var ticks = 0
+  loop {
+    if ticks == turn_tick { runner.run(:left) }
+    if runner.step(place, sips) is :landed(speed) { return (runner, speed) }
+    ticks += 1
+  }
+}
+
+test "from anywhere on a route, a plain jump that ends no lower than it began is soft" {
+  (place, sips) = (each(Route.all).town(), 3 * each(0..=8))
+  for column in town.shop_width..=place.door() - body_width {
+    start = Courier.standing_at(place, column)
+    if start.altitude() == town.street_level { continue }
+
+    // The first of these is a jump to the left, and the last has landed before it can turn.
+    for turn_tick in 0..=40 by 8 {
+      (runner, speed) = land_jump(start, place, sips, turn_tick)
+      if runner.y >= start.y { expect not is_hard_landing(speed, runner.altitude()) }
     }
   }
 }
