@@ -101,10 +101,11 @@ pub spec fn is_true_report(motion: Motion, town: Town, before: Courier, after: C
   fall = gravity - before.upward_speed
   floor = floor_at(town, after.x)
   is_held_up = fall >= 0 and before.y - fall <= floor
+  impact = if before.y < floor { max(-before.upward_speed, 0) } else { fall }
   match motion {
     :stood => is_held_up and before.is_on_ground and after.x == before.x
     :ran => is_held_up and before.is_on_ground and after.x != before.x
-    :landed(speed) => is_held_up and not before.is_on_ground and speed == fall
+    :landed(speed) => is_held_up and not before.is_on_ground and speed == impact
     :flew => not is_held_up
   }
 }
@@ -144,8 +145,11 @@ pub fn Courier.step(edit self, town: Town, sips: Sips) -> Motion {
   (x_before, was_on_ground) = (@x, @is_on_ground)
   @move_sideways(town, sips)
 
-  @upward_speed -= gravity
+  // A courier who catches a ledge from below falls no further, and so gains no more speed.
   floor = floor_at(town, @x)
+  impact = if @y < floor { max(-@upward_speed, 0) } else { gravity - @upward_speed }
+
+  @upward_speed -= gravity
   @y = max(@y + @upward_speed, floor)
   @is_on_ground = @y == floor and @upward_speed <= 0
   if not @is_on_ground {
@@ -154,7 +158,6 @@ pub fn Courier.step(edit self, town: Town, sips: Sips) -> Motion {
     return :flew
   }
 
-  impact = -@upward_speed
   (@upward_speed, @surge, @footing_ticks) = (0, 0, grace_ticks)
   if @waiting_jump_ticks > 0 { @take_off(sips) }
   if not was_on_ground { :landed(impact) } else if @x == x_before { :stood } else { :ran }
