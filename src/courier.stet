@@ -36,6 +36,8 @@ pub type Courier {
 }
   // A courier on a roof can always jump, and has no speed left over from a flight.
   claim if @is_on_ground { @footing_ticks > 0 and @upward_speed == 0 and @surge == 0 }
+  // One who is on the way up can't jump again.
+  claim if @upward_speed > 0 { @footing_ticks == 0 }
 
 // What happened in one tick. A landing holds the speed at which the courier came down.
 pub type Motion = stood | ran | flew | landed(Size)
@@ -74,7 +76,11 @@ pub fn Courier.jump(edit self, sips: Sips) {
   if @has_footing() { @take_off(sips) } else { @waiting_jump_ticks = grace_ticks }
 }
 
-pub fn Courier.has_footing(self) -> Bool { @footing_ticks > 0 }
+pub fn Courier.has_footing(self) -> Bool {
+  claim if @upward_speed > 0 { not result }
+
+  @footing_ticks > 0
+}
 
 fn Courier.take_off(edit self, sips: Sips) {
   @upward_speed = jump_speed(sips)
@@ -133,6 +139,12 @@ pub fn Courier.step(edit self, town: Town, sips: Sips) -> Motion {
   }
 
   claim if result is not :flew { @is_on_ground == (old @waiting_jump_ticks == 0) }
+
+  // Only a landing gives another jump, and one that waited for it is just a plain jump.
+  claim if result is :flew and not (old self).has_footing() { not @has_footing() }
+  claim if result is not :flew and not @is_on_ground {
+    @upward_speed == jump_speed(sips) and @surge == 0
+  }
 
   // On a roof, a courier who has stopped stands, and one who has set off runs if the way is level.
   spec was_on_roof = old @is_on_ground and (old self).fits_in(town)
