@@ -8,7 +8,15 @@
   makes the courier run a little faster and jump a little higher.
 - **Should a BOOST sign warn of too much pressure?** Here it's green from its reading up, which
   means that the boost won't fall short. With about 40 psi too many, a courier who keeps running can
-  fly over the whole of the next roof, and into the alley after it.
+  fly over the whole of the next roof, and into the alley after it. The soonest is at 69 psi, at the
+  third order's BOOST 25. The climb back is then to the roof that was flown over.
+- **Should a boost just before a landing wait for it, as a jump does?** Here it fires at once. If it
+  doesn't stop the fall, the landing ends the push, so 3 sips can buy less than 2 pixels.
+- **Should the minute be real time on a terminal that can't keep up?** Here the clock slows with the
+  game, which gives the player longer. At 80 by 24 the game draws about 85 KB a second.
+- **Does it have to be playable with fewer than 256 colors?** With 16, some of the second order's
+  walls match the town behind them. With none, the orange strip can't be seen, and a sign doesn't
+  turn green.
 
 ## Rules that must always hold
 1. Every sip is accounted for: what I deliver plus what I spray is what I started with.
@@ -25,8 +33,8 @@
   a second, so on a terminal that can't keep up, the whole game slows down with it. The seconds left
   are rounded up, on the screen and in the tip.
 - The gauge starts at 10 psi and stops at 100. The bottle never bursts on the way.
-- Running adds 1.2 psi a second. Standing, even when held up by a wall, takes off 4. A jump that
-  ends at its own height is a soft landing, and adds nothing.
+- Running adds 1.2 psi a second. Standing, even when held up by a wall, takes off 4. A plain
+  jump that ends no lower than it began is a soft landing, and adds nothing.
 - A boost lets out a quarter of the pressure. It pushes up and the way the courier is facing, and
   can be used in the air, at most once each half second. At 0 psi it does nothing and costs nothing.
 - An empty bottle has no pressure, so it can't erupt. It earns no tip.
@@ -34,5 +42,7 @@
 - A hard landing adds at least 1 psi, and more the faster it is.
 - A fall into an alley is a hard landing, however low the roof. After 1.5 seconds the courier is
   back at the start of the roof before that alley, standing still. No soda is lost.
+- The courier scrambles onto a ledge that was missed by up to 1.5 pixels, and lands there at the
+  speed at which it was caught.
 - A jump counts up to a tenth of a second after the edge of a roof or before a landing.
 - The best tip for each order lasts until the program ends. Nothing is saved.

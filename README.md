@@ -17,7 +17,7 @@ It looks best with 256 colors, at 80 by 24 or larger.
 | B | Boost: 3 sips for a push that's as strong as the gauge is high. From a roof, it jumps too |
 | Enter | Ring the bell, on the doorstep |
 | P, R, Q | Pause, restart, quit |
-| N | Take the next order, except in the middle of a run |
+| N | Take the next order. To give up a trip for it, pause first |
 
 A BOOST sign gives a reading that will get you across, if you run and press B with a foot on the
 orange strip. It turns from yellow to green once the gauge reads that much. Far more can carry you
@@ -32,19 +32,21 @@ These hold for the game's state. No proof covers the keys or the screen.
 
 - **Soda.** Sips in the bottle plus sips sprayed is always 24, and so is delivered plus sprayed at
   the end. Only a boost, an eruption or running out of time costs any.
-- **A boost's push** depends only on the gauge's reading, and a higher reading pushes harder. The
-  courier gets all of it, forward and up, and from a roof it's on top of a plain jump. An empty
-  bottle gives none, and nor does any other control. How far a push carries is only tested.
+- **A boost's push** depends only on the gauge's reading, and a higher reading pushes harder. All of
+  it is added to the courier's speed, forward and up, and from a roof it's on top of a plain jump.
+  An empty bottle gives none, and nor does any other control. A jump can't be repeated in the air.
+  That the speed carries the courier forward, and how far, is only tested.
 - **A boost's cost** is 3 sips and a quarter of the gauge's reading, and the last sips take all the
   pressure with them. The next boost has to wait for half a second. One that gives no push is free.
 - **The door.** The bottle erupts just when the gauge reads 50 or more, and loses that many percent
   of its soda, rounded up to a sip. Otherwise the customer gets all that's left in it.
 - **Pressure.** Running adds 1.2 psi a second, a hard landing adds at least 1, and standing takes
-  off 4 a second, as far as the ends of the gauge. Flying and soft landings change nothing, and an
-  empty bottle stays at 0. The controls to run, stop and jump don't themselves touch the bottle.
+  off 4 a second, as far as the ends of the gauge. Flying, soft landings and the climb out of an
+  alley change nothing, and an empty bottle stays at 0. The controls to run, stop and jump don't
+  themselves touch the bottle.
 - **What the courier did.** Standing, running, flying, landing and a landing's speed all agree with
-  how the courier really moved. A landing in the street is always hard. That a jump which ends at
-  its own height is soft is only tested.
+  how the courier really moved. A landing in the street is always hard. That a plain jump which
+  ends no lower than it began is soft is only tested.
 - **The tip** follows the formula above. More soda, more time, less pressure or no eruption never
   lowers it, and it can't change once the trip is over.
 - **The minute.** A trip starts with 2,400 ticks, at 40 a second. Each tick takes off one, and

@@ -11,7 +11,7 @@ import ./tip { cents_per_sip, dollars }
 const card_width = 46
 
 pub fn draw(edit frame: Frame, state: App) {
-  // Each card keeps to the side that the courier isn't on.
+  // The receipt keeps clear of the door, on the right, and the others of the shop, on the left.
   if state.trip.receipt() is some(receipt) and state.ending_ticks_left == 0 {
     column = max(0, frame.columns / 2 - card_width + 7)
     return draw_card(edit frame, column, verdict(state, receipt), receipt_lines(state, receipt))
