@@ -1,22 +1,7 @@
 # Notes
 
 ## Open questions about the spec
-- **What happens to the soda when the minute runs out?** The spec says that delivered plus sprayed
-  is always the starting amount, so none may be left over. Here, a courier who is on the doorstep
-  still delivers. Anywhere else the bottle is dropped, and all that's in it counts as sprayed.
-- **What does a lighter bottle do?** It can't change a boost, which the gauge decides. Here it
-  makes the courier run a little faster and jump a little higher.
-- **Should a BOOST sign warn of too much pressure?** Here it's green from its reading up, which
-  means that the boost won't fall short. With about 40 psi too many, a courier who keeps running can
-  fly over the whole of the next roof, and into the alley after it. The soonest is at 69 psi, at the
-  third order's BOOST 25. The climb back is then to the roof that was flown over.
-- **Should a boost just before a landing wait for it, as a jump does?** Here it fires at once. If it
-  doesn't stop the fall, the landing ends the push, so 3 sips can buy less than 2 pixels.
-- **Should the minute be real time on a terminal that can't keep up?** Here the clock slows with the
-  game, which gives the player longer. At 80 by 24 the game draws about 85 KB a second.
-- **Does it have to be playable with fewer than 256 colors?** With 16, some of the second order's
-  walls match the town behind them. With none, the orange strip can't be seen, and a sign doesn't
-  turn green.
+None.
 
 ## Rules that must always hold
 1. Every sip is accounted for: what I deliver plus what I spray is what I started with.
@@ -27,16 +12,26 @@
 5. Running and hard landings raise the pressure, and standing still lets it settle.
 6. Being quicker, bringing more soda or avoiding an eruption never lowers my tip.
 7. I get one minute, and every route can be delivered in it without an eruption.
+8. Every shift can be won: on each of its routes, the keys can really earn par.
+9. A shift's total is exactly the tips of its five receipts, each counted once.
+10. A saved record is never lost or lowered, even if the game is killed.
 
 ## Other rules
 - The clock starts when the player sets off with →, D, Space or Enter. It counts the game's 40 ticks
   a second, so on a terminal that can't keep up, the whole game slows down with it. The seconds left
   are rounded up, on the screen and in the tip.
+- When the minute runs out, a courier who is on the doorstep still delivers. Anywhere else the
+  bottle is dropped, and all that's in it counts as sprayed.
+- A lighter bottle makes the courier run a little faster and jump a little higher.
 - The gauge starts at 10 psi and stops at 100. The bottle never bursts on the way.
 - Running adds 1.2 psi a second. Standing, even when held up by a wall, takes off 4. A plain
   jump that ends no lower than it began is a soft landing, and adds nothing.
 - A boost lets out a quarter of the pressure. It pushes up and the way the courier is facing, and
   can be used in the air, at most once each half second. At 0 psi it does nothing and costs nothing.
+- A boost just before a landing fires at once. If it doesn't stop the fall, the landing ends the
+  push.
+- A BOOST sign doesn't warn of too much pressure. Up to 30 psi over its reading still lands on a
+  roof, but with more, a courier who keeps running can fly into the alley after it.
 - An empty bottle has no pressure, so it can't erupt. It earns no tip.
 - An eruption's loss is rounded up to a whole sip, and the halved tip down to a cent.
 - A hard landing adds at least 1 psi, and more the faster it is.
@@ -45,4 +40,26 @@
 - The courier scrambles onto a ledge that was missed by up to 1.5 pixels, and lands there at the
   speed at which it was caught.
 - A jump counts up to a tenth of a second after the edge of a roof or before a landing.
-- The best tip for each order lasts until the program ends. Nothing is saved.
+
+### Shifts
+- A shift's routes, customers, pars and goal come from its number alone, and no two shifts are the
+  same. Friends compare totals and records are kept by number, so they mustn't change.
+- Order 1 has one BOOST sign, order 2 has two, and so on. An alley has a sign just when no plain
+  jump can cross it, even a late one with an empty bottle. Any other alley is cleared by a running
+  jump with either foot on the roof's last six columns.
+- Par is the tip of a clean run, which takes 30 to 50 seconds. That includes standing on the
+  doorstep until the gauge is out of the red.
+- Each order gets one try. Giving it up drops the bottle, even on the doorstep. It still counts as
+  one of the five, so giving up the fifth ends the shift, which may yet be won.
+- N does nothing between the end of a shift's trip and its receipt, so no receipt is skipped.
+- R and T act at once, even from a pause, and the shift that's left records nothing.
+
+### Records
+- A record is saved when the trip that earns it ends, before its receipt shows. A shift's tips never
+  count as practice.
+- A finished shift has a best total, even if that's $0.00. A practice tip of $0.00 isn't a record.
+- A game sees another's records when it starts, and whenever it saves.
+- The file isn't made until there's a record to put in it, and its folder is never made. An empty
+  file, or one with anything in it that this version doesn't know, isn't understood.
+- Records that can't be saved last until the game ends. It tries again after each practice trip and
+  each shift, and the warning goes once that works.
