@@ -10,7 +10,7 @@ const gravity = 6
 const air_drag = 2
 
 // The courier scrambles onto a ledge that was missed by no more than this.
-const ledge_reach = 150
+pub const ledge_reach = 150
 
 // Terminals deliver keys late. So a jump still counts for this many ticks after the edge of a roof,
 // and waits as long for a landing.
