@@ -2,6 +2,7 @@
 // the code that draws the routes.
 import /src/bottle { Psi, Sips, thrust_at }
 import /src/courier { Courier }
+import /src/delivery { Delivery }
 import /src/town { Town }
 
 pub data BrokenRule { rule: Text }
@@ -75,4 +76,43 @@ fn check_needs_boost(place: Town, index: Int, column: Int, sips: Sips) {
       fail BrokenRule { rule: "a jump from {runner.x} with {sips} sips mustn't get across" }
     }
   }
+}
+
+// Plays a clean run a tick at a time, taking off `lead` columns early, and checks that it earns
+// par.
+pub fn check_par(place: Town, signs: Int, par: Int, lead: Int) {
+  var trip = Delivery.new(place), index = 0, boosts = 0
+  trip.run(:right)
+  while not trip.is_on_doorstep() {
+    (heel, roof) = (trip.courier.column(), place.buildings[index])
+    if trip.courier.is_on_ground and roof.chimney_left == heel + 5 + lead { trip.jump() }
+    if heel == roof.right - 1 - lead {
+      index += 1
+      if not trip.courier.is_on_ground { fail BrokenRule { rule: "it has to land before an edge" } }
+      if place.buildings[index].boost is some(sign) {
+        if trip.bottle.gauge() < sign { fail BrokenRule { rule: "every sign has to be green" } }
+        _ = trip.loosen_cap()
+        boosts += 1
+      } else {
+        trip.jump()
+      }
+    }
+
+    if trip.tick() is some(:stood) or trip.stage is not :on_roofs {
+      fail BrokenRule { rule: "it mustn't stop or fall" }
+    }
+  }
+
+  trip.stop()
+  while trip.bottle.gauge() >= 50 and not trip.is_over() { _ = trip.tick() }
+  trip.ring_bell()
+  if boosts != signs or trip.bottle.sips != 24 - 3 * signs {
+    fail BrokenRule { rule: "it has to boost at {signs} signs" }
+  }
+
+  if not (10 * 40 <= trip.ticks_left <= 30 * 40) {
+    fail BrokenRule { rule: "it has to take 30 to 50 seconds" }
+  }
+
+  if trip.receipt()?.tip != par { fail BrokenRule { rule: "it has to earn par" } }
 }
