@@ -1,0 +1,65 @@
+// Draws all 9,999 shifts, and has the referee check their routes.
+import cores
+import /src/shift { Shift, ShiftNumber }
+import /src/town { Town }
+import ./referee { check_alley, check_par }
+
+// Alleys of one shape differ only in the room around them, so it's enough to try the tightest.
+data Shape { gap: Int, rise: Int, sign: Int?, measure: Measure }
+type Measure = far_roof | chimney_before | chimney_after
+data Sample { room: Int, number: ShiftNumber, order: Int, index: Int }
+
+fn main() {
+  shifts = cores.map(List.filled_by(9999, index => ShiftNumber(index + 1)), play_shift)
+
+  var routes = Set<Text>(), tightest = Map<Shape, Sample>()
+  for shift in shifts {
+    for at, order in shift.orders {
+      routes.add("{order.town.buildings}")
+      note_alleys(edit tightest, order.town, shift.number, at)
+    }
+  }
+
+  if routes.size != 9999 * 5 { panic("two routes are the same") }
+
+  _ = cores.map(tightest.values(), sample => {
+    check_alley(shifts[sample.number - 1].orders[sample.order].town, sample.index) catch e {
+      panic("{sample}: {e.rule}")
+    }
+  })
+
+  // A number has to keep its shift, or totals and records can't be compared.
+  all_pars = shifts.sum(shift => shift.total_par())
+  if all_pars != 24_370_575 {
+    panic("the shifts have changed: their pars add up to {all_pars}")
+  }
+}
+
+fn play_shift(number: ShiftNumber) -> Shift {
+  shift = Shift.new(number)
+  for at, order in shift.orders {
+    check_par(order.town, at + 1, order.par, lead: number % 5) catch e {
+      panic("shift {number}, order {at + 1}: {e.rule}")
+    }
+  }
+
+  shift
+}
+
+fn note_alleys(edit tightest: Map<Shape, Sample>, place: Town, number: ShiftNumber, order: Int) {
+  for index in 1..place.buildings.size {
+    (near, far) = (place.buildings[index - 1], place.buildings[index])
+    (gap, rise) = (far.left - near.right, far.height - near.height)
+    for measure in Measure.all {
+      room = match measure {
+        :far_roof => far.right - far.left
+        :chimney_before => near.right - (near.chimney_left else continue)
+        :chimney_after => (far.chimney_left else continue) - far.left
+      }
+
+      shape = Shape { gap, rise, sign: far.boost, measure }
+      if tightest.get(shape) is some(sample) and sample.room <= room { continue }
+      tightest[shape] = Sample { room, number, order, index }
+    }
+  }
+}
