@@ -45,18 +45,17 @@ pub type Delivery {
   claim has_room_to_stand(@town)
   claim @courier.fits_in(@town)
 
-  // Nothing that the player does moves the clock, and only a boost touches the bottle.
+  // Nothing that the player does moves the clock, and only a boost or giving up touches the bottle.
   claim every method except [tick] { @ticks_left == old @ticks_left }
-  claim every pub method except [tick, loosen_cap] {
-    identical(@bottle, old @bottle) and @cap_ticks == old @cap_ticks
-  }
+  claim every pub method except [tick, loosen_cap] { @cap_ticks == old @cap_ticks }
+  claim every pub method except [tick, loosen_cap, give_up] { identical(@bottle, old @bottle) }
 
-  // Getting anywhere takes time, and only the bell ends a trip early.
+  // Getting anywhere takes time, and only the bell or giving up ends a trip early.
   claim every pub method except [tick] {
     @courier.x == old @courier.x and @courier.y == old @courier.y
   }
 
-  claim every pub method except [tick, ring_bell] { @stage == old @stage }
+  claim every pub method except [tick, ring_bell, give_up] { @stage == old @stage }
 
   // No other control gives a push, so an empty bottle leaves just a plain jump.
   claim every pub method except [tick, loosen_cap] {
@@ -163,6 +162,15 @@ pub fn Delivery.ring_bell(edit self) {
   claim @stage == if old @stage is :on_roofs and @is_on_doorstep() { :served } else { old @stage }
 
   if @stage is :on_roofs and @is_on_doorstep() { @stage = :served }
+}
+
+// This drops the bottle, even on the doorstep.
+pub fn Delivery.give_up(edit self) {
+  claim if (old self).is_over() { identical(self, old self) } else { @stage is :dropped }
+
+  if @is_over() { return }
+  @bottle.spill()
+  @stage = :dropped
 }
 
 pub fn Delivery.receipt(self) -> Receipt? {

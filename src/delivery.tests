@@ -18,6 +18,8 @@ fn after_running(place: Town, ticks: Int) -> Delivery {
   trip
 }
 
+fn at_the_door() -> Delivery { after_running(step_down, 146) }
+
 fn Delivery.outcome(self) -> (Int, Int, Bool, Int) {
   Receipt { serving, tip: cents } = @receipt() else panic("the trip isn't over")
   (serving.delivered, serving.sprayed, serving.has_erupted, cents)
@@ -116,6 +118,19 @@ test "when the minute ends, a courier on the doorstep still delivers" {
 
 test "when the minute ends anywhere else, the bottle is dropped" {
   expect after_running(wide_alley, 2400).outcome() == (0, 24, false, 0)
+}
+
+test "giving up drops the bottle, in the air, in an alley or on the doorstep" {
+  var trip = each(after_running(wide_alley, 50), after_running(wide_alley, 70), at_the_door())
+  trip.give_up()
+  expect trip.outcome() == (0, 24, false, 0)
+}
+
+test "it's too late to give up once the bell has rung" {
+  var trip = at_the_door()
+  trip.ring_bell()
+  trip.give_up()
+  expect trip.outcome() == (24, 0, false, 24 * (10 + 57))
 }
 
 type Action = run(Direction) | stop | jump | boost | ring | wait(u8)
