@@ -1,9 +1,28 @@
 // The program's state: which order is being played, and the best tips so far. This module knows
 // nothing about the screen or the keys.
-import ./delivery { Delivery, is_hard_landing, ticks_per_second }
+import ./bookings { Booking }
+import ./delivery { Delivery, Receipt, is_hard_landing, ticks_per_second }
 import ./routes { Route }
+import ./shift { Shift }
 import ./splashes { Splashes }
 import ./tip { Cents }
+import ./town { Town }
+
+pub type Job = practice(Route) | shift(Shift)
+
+pub fn Job.booking(self) -> Booking {
+  match self {
+    :practice(route) => route.booking()
+    :shift(shift) => shift.order().booking
+  }
+}
+
+fn Job.town(self) -> Town {
+  match self {
+    :practice(route) => route.town()
+    :shift(shift) => shift.order().town
+  }
+}
 
 // The clock only runs while `playing`.
 pub type Mode = briefing | playing | paused
@@ -12,7 +31,7 @@ pub type Mode = briefing | playing | paused
 const ending_ticks = ticks_per_second * 3 / 2
 
 pub data App {
-  route: Route,
+  job: Job,
   trip: Delivery,
   mode: Mode = :briefing,
   best_tips: Map<Route, Cents> = Map(),
@@ -21,24 +40,57 @@ pub data App {
   ending_ticks_left: Size = ending_ticks,
 }
 
-pub fn App.new() -> App {
-  route = Route.morning
-  App { route, trip: Delivery.new(route.town()) }
+pub fn App.new(take job: Job = :practice(:morning)) -> App {
+  App { trip: Delivery.new(job.town()), job }
 }
 
-pub fn App.take_order(edit self, route: Route) {
+pub fn App.take_order(edit self, take job: Job) {
   // Every try gets a full bottle and a full minute, which hasn't started yet.
   claim @trip.bottle.sips == 24 and @trip.ticks_left == 60 * 40 and @mode is :briefing
 
-  @best_tips[@route] = @best_tip()
-  self = App { route, trip: Delivery.new(route.town()), best_tips: @best_tips }
+  if @job is :practice(route) { @best_tips[route] = @best_tip(route) }
+  self = App { trip: Delivery.new(job.town()), job, best_tips: @best_tips }
+}
+
+// A shift's order gets one try, so there it's the whole shift that starts again.
+pub fn App.restart(edit self) {
+  match @job {
+    :practice(route) => @take_order(:practice(route))
+    :shift(shift) => if not @is_racing() { @take_order(:shift(shift.restarted())) }
+  }
+}
+
+pub fn App.move_on(edit self) {
+  // N is next to B, so it mustn't throw a trip away.
+  if @is_racing() { return }
+
+  match @job {
+    :practice(route) => @take_order(:practice(route.next()))
+    :shift(shift) => if @mode is :paused {
+      @give_up()
+    } else if @shown_receipt() is some(receipt) {
+      @take_order(
+        if shift.is_on_last_order() { :practice(:morning) } else { :shift(shift.after(receipt)) }
+      )
+    }
+  }
+}
+
+fn App.give_up(edit self) {
+  @has_spilled = @trip.bottle.sips > 0
+  @trip.give_up()
+  @mode = :playing
 }
 
 pub fn App.is_racing(self) -> Bool { @mode is :playing and not @trip.is_over() }
 
+pub fn App.shown_receipt(self) -> Receipt? {
+  if @ending_ticks_left == 0 { @trip.receipt() } else { none }
+}
+
 // This includes the trip that has just ended.
-pub fn App.best_tip(self) -> Cents {
-  max(@best_tips.get(@route) else 0, @trip.receipt()?.tip else 0)
+pub fn App.best_tip(self, route: Route) -> Cents {
+  max(@best_tips.get(route) else 0, @trip.receipt()?.tip else 0)
 }
 
 pub fn App.is_moving(self) -> Bool {

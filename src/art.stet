@@ -1,6 +1,6 @@
 // The sprites and the colors.
+import ./bookings { TimeOfDay }
 import ./picture { Ink, Sprite }
-import ./routes { Route }
 
 pub const soda_ink: Ink = 208
 pub const foam_ink: Ink = 230
@@ -22,8 +22,8 @@ pub data Palette {
   windows: [Ink; 2],
 }
 
-pub fn palette(route: Route) -> Palette {
-  match route {
+pub fn palette(time_of_day: TimeOfDay) -> Palette {
+  match time_of_day {
     :morning => Palette {
       sky: [195, 153, 117, 117, 111],
       sun: 229,

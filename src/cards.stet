@@ -2,24 +2,31 @@
 import extra/tui { Frame, Style }
 import ./app { App }
 import ./art
+import ./bookings { Booking }
 import ./bottle { Serving, eruption_psi, full_sips, sips_per_blast }
 import ./delivery { Receipt }
 import ./picture
 import ./routes { Route }
+import ./shift { Shift, order_count }
 import ./tip { cents_per_sip, dollars }
 
 const card_width = 46
+const game_title = "SHAKEN SODA DELIVERY"
 
 pub fn draw(edit frame: Frame, state: App) {
   // The receipt keeps clear of the door, on the right, and the others of the shop, on the left.
-  if state.trip.receipt() is some(receipt) and state.ending_ticks_left == 0 {
+  if state.shown_receipt() is some(receipt) {
     column = max(0, frame.columns / 2 - card_width + 7)
     return draw_card(edit frame, column, verdict(state, receipt), receipt_lines(state, receipt))
   }
 
   column = max(0, min(frame.columns / 3, frame.columns - card_width))
   match state.mode {
-    :briefing => draw_card(edit frame, column, "SHAKEN SODA DELIVERY", order_lines(state))
+    :briefing => match state.job {
+      :practice(route) => draw_card(edit frame, column, game_title, practice_lines(state, route))
+      :shift(shift) =>
+        draw_card(edit frame, column, "{game_title}: SHIFT {shift.number}", shift_lines(shift))
+    }
     :paused => draw_card(edit frame, column, "PAUSED", ["The clock and the gauge are waiting."])
     :playing => {}
   }
@@ -35,11 +42,30 @@ fn draw_card(edit frame: Frame, column: Int, title: Str, lines: [Text]) {
   }
 }
 
-fn order_lines(state: App) -> List<Text> {
-  route = state.route
-  var lines: List<Text> = [
-    "Order {Int(route) + 1} of {Route.all.size}: {full_sips} sips, in one minute, to",
-    "{route.customer}, {route.address}.",
+fn practice_lines(state: App, route: Route) -> List<Text> {
+  var lines = order_lines(route.booking(), Int(route) + 1, Route.all.size)
+  if state.best_tip(route) > 0 {
+    lines.extend(["", "Your best tip here is {dollars(state.best_tip(route))}."])
+  }
+
+  lines
+}
+
+fn shift_lines(shift: Shift) -> List<Text> {
+  var lines = order_lines(shift.order().booking, shift.earlier.size + 1, order_count)
+  lines.extend([
+    "",
+    entry("Par", dollars(shift.order().par)),
+    entry("Total so far", dollars(shift.total(none))),
+    entry("Goal", dollars(shift.goal())),
+  ])
+  lines
+}
+
+fn order_lines(booking: Booking, position: Int, count: Int) -> List<Text> {
+  [
+    "Order {position} of {count}: {full_sips} sips, in one minute, to",
+    "{booking.customer}, {booking.address}.",
     "",
     "Running and hard landings build pressure.",
     "Standing still lets it settle.",
@@ -49,16 +75,18 @@ fn order_lines(state: App) -> List<Text> {
     "",
     "At {eruption_psi} psi or more, it erupts at the door.",
   ]
-
-  if state.best_tip() > 0 {
-    lines.extend(["", "Your best tip here is {dollars(state.best_tip())}."])
-  }
-
-  lines
 }
 
 fn verdict(state: App, receipt: Receipt) -> Str {
-  if state.trip.stage is :dropped { return "TIME'S UP. YOU DROPPED THE BOTTLE." }
+  if state.trip.stage is :dropped {
+    has_given_up = state.trip.ticks_left > 0
+    return if has_given_up {
+      "YOU GAVE UP AND DROPPED THE BOTTLE."
+    } else {
+      "TIME'S UP. YOU DROPPED THE BOTTLE."
+    }
+  }
+
   if receipt.serving.has_erupted { return "KA-FOOSH! IT ERUPTED." }
   if receipt.serving.delivered == 0 { "NOT A DROP LEFT." } else { "PSSHT. DELIVERED!" }
 }
@@ -67,7 +95,7 @@ fn receipt_lines(state: App, receipt: Receipt) -> List<Text> {
   (trip, serving) = (state.trip, receipt.serving)
   remark = if trip.stage is :dropped { "Forget it. I'll have tea." } else { remark_on(serving) }
   var lines: List<Text> = [
-    "{state.route.customer}:",
+    "{state.job.booking().customer}:",
     "\"{remark}\"",
     "",
     entry("Delivered", serving.delivered.with_noun("sip", "sips")),
@@ -81,11 +109,15 @@ fn receipt_lines(state: App, receipt: Receipt) -> List<Text> {
   }
 
   if serving.has_erupted { lines.push(entry("Soaked customer", "half the tip")) }
-  lines.extend([
-    "",
-    entry("TIP", dollars(receipt.tip)),
-    entry("Best here", dollars(state.best_tip())),
-  ])
+  lines.extend(["", entry("TIP", dollars(receipt.tip))])
+  match state.job {
+    :practice(route) => lines.push(entry("Best here", dollars(state.best_tip(route))))
+    :shift(shift) => lines.extend([
+      entry("Par", dollars(shift.order().par)),
+      entry("Shift total", dollars(shift.total(receipt))),
+    ])
+  }
+
   lines
 }
 

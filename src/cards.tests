@@ -12,7 +12,7 @@ fn card(state: App) -> List<Text> {
 }
 
 fn receipt_card(trip: Delivery) -> List<Text> {
-  card(App { route: :morning, trip, mode: :playing, ending_ticks_left: 0 })
+  card(App { job: :practice(:morning), trip, mode: :playing, ending_ticks_left: 0 })
 }
 
 // Reads the amount on the line that starts with `name`, without the help of `dollars`.

@@ -67,26 +67,47 @@ fn draw_map(edit frame: Frame, trip: Delivery) {
 }
 
 pub fn show_advice(state: App) {
-  advice: Text = match state.mode {
-    :briefing => "→ set off   ↓ stop   Space jump   B boost   N next order   Q quit"
-    :paused => "P carry on   R start again   N next order   Q quit"
-    :playing if state.trip.is_over() => "R try again   N next order   Q quit"
-    :playing => advice_on_the_way(state.trip)
+  advice = match state.job {
+    :practice(_) => practice_advice(state)
+    :shift(_) => shift_advice(state)
   }
 
   ui.label(advice, align: :center)
 }
 
-fn advice_on_the_way(trip: Delivery) -> Text {
-  if trip.stage is :in_alley(_) { return "Into the trash! Climbing back up…" }
+fn practice_advice(state: App) -> Text {
+  match state.mode {
+    :briefing => "→ set off   ↓ stop   Space jump   B boost   N next order   T shift   Q quit"
+    :paused => "P carry on   R start again   N next order   T take a shift   Q quit"
+    :playing if state.trip.is_over() => "R try again   N next order   T take a shift   Q quit"
+    :playing => advice_on_the_way(state.trip, "P pause   R restart   Q quit")
+  }
+}
+
+fn shift_advice(state: App) -> Text {
+  leaving = "R restart shift   T new shift   Q quit"
+  match state.mode {
+    :briefing => "→ set off  ↓ stop  Space jump  B boost  R restart shift  T new shift  Q quit"
+    :paused => "P carry on   N give up this order   {leaving}"
+    :playing if state.shown_receipt() is not none => "N next order   {leaving}"
+    :playing if state.trip.is_over() => leaving
+    :playing => advice_on_the_way(state.trip, "P pause   Q quit")
+  }
+}
+
+fn advice_on_the_way(trip: Delivery, menu_keys: Str) -> Text {
+  if trip.stage is :in_alley(_) { return "Into the trash! Climbing back up…   {menu_keys}" }
   if trip.is_on_doorstep() {
     if not is_in_the_red(trip.bottle.gauge()) {
       return "Safe to open. Press Enter to ring the bell."
     }
 
-    return "Stand still until it's under {eruption_psi} psi, or ring with Enter and duck."
+    return "Stand still until it's under {eruption_psi} psi, or ring with Enter and duck.   ↓ stop"
   }
 
-  if trip.bottle.sips == 0 { return "The bottle is empty, so no more boosts." }
-  "←→ run   ↓ stop   Space jump   B boost   P pause   R restart   Q quit"
+  if trip.bottle.sips == 0 {
+    return "The bottle is empty, so no more boosts.  ←→ run  ↓ stop  Space jump  P pause"
+  }
+
+  "←→ run   ↓ stop   Space jump   B boost   {menu_keys}"
 }

@@ -7,10 +7,15 @@ import screen_io { ScreenIo }
 import terminal
 import extra/term_ui as ui
 import ./app { App }
+import ./shift { Shift, ShiftNumber }
 import ./view
 
 // Carry a bottle of soda over the rooftops in a minute, without letting it erupt.
-data Options is cli.Cli {}
+data Options {
+  shift: ShiftNumber?,  // open on shift N, from 1 to 9999
+}
+
+Options is cli.Cli { shift as "--shift N" }
 
 // How long the program has to finish after a signal such as SIGTERM.
 const time_to_stop = 5s
@@ -29,8 +34,13 @@ fn run_on_screen(edit app: App) -> ui.Ending {
 }
 
 fn main() -> u8 {
-  _ = cli.read<Options>("soda") catch e { return cli.report(e) }
-  var app = App.new()
+  options = cli.read<Options>("soda") catch e { return cli.report(e) }
+  var app = if options.shift is some(number) {
+    App.new(:shift(Shift.new(number)))
+  } else {
+    App.new()
+  }
+
   ending = run_on_screen(edit app) catch e {
     return io.report(1, "soda: can't use the terminal: {e}")
   }

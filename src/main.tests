@@ -44,3 +44,20 @@ test "it says so if there's no terminal" {
   Terminal.attached = false
   expect main() == 1 and Log.lines.any(line => line.contains("can't use the terminal"))
 }
+
+test "--shift opens on that shift's first order" {
+  run_as_written()
+  number = each("1", "9999")
+  Env.arguments = ["--shift", number]
+  Stdin.after(1s, "q")
+  expect main() == 0
+  for words in ["SHIFT {number} ", "Order 1 of 5", " 24 sips", " 10 psi", "60 s left", ".$0.00"] {
+    expect Stdout.out.contains(words)
+  }
+}
+
+test "any other value for --shift is refused, before the screen is taken over" {
+  Env.arguments = ["--shift", each("0", "10000", "soda", "-1", "1.5", "", "99999999999999999999")]
+  expect main() == 2 and Log.lines.any(line => line.contains("--shift"))
+  expect Stdout.out.is_empty() and Terminal.mode is :normal
+}

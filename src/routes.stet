@@ -1,11 +1,16 @@
-// The three orders, from the easiest to the hardest. The drops before each boost are there to build
-// the pressure for it.
+// The three practice orders, from the easiest to the hardest. The drops before each boost are there
+// to build the pressure for it.
+import ./bookings { Booking, TimeOfDay }
 import ./town { Plan, Town }
 
-pub table Route | address: Str          | customer: Str {
-  morning       | "Clothesline Court"   | "Mrs. Okafor"
-  sunset        | "Water Tower Heights" | "Mr. Lindqvist"
-  night         | "The Old Observatory" | "Dr. Vega"
+pub table Route | address: Str          | customer: Str   | time_of_day: TimeOfDay {
+  morning       | "Clothesline Court"   | "Mrs. Okafor"   | :morning
+  sunset        | "Water Tower Heights" | "Mr. Lindqvist" | :sunset
+  night         | "The Old Observatory" | "Dr. Vega"      | :night
+}
+
+pub fn Route.booking(self) -> Booking {
+  Booking { customer: @customer, address: @address, time_of_day: @time_of_day }
 }
 
 pub fn Route.next(self) -> Route { Route.all[(Int(self) + 1) % Route.all.size] }

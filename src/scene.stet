@@ -20,7 +20,7 @@ pub fn draw(edit frame: Frame, state: App) {
   var view = Picture.covering(frame)
   aim_camera(edit view, trip)
 
-  palette = art.palette(state.route)
+  palette = art.palette(state.job.booking().time_of_day)
   draw_sky(edit view, palette)
   draw_town(edit view, trip.town, palette)
   draw_splashes(edit view, state.splashes, trip.town)

@@ -16,7 +16,7 @@ type Sight { shot: Screenshot, zoom: Int, x: Int, y: Int }
 
 fn look(route: Route, trip: Delivery, zoom: Int = 1) -> Sight {
   var frame = Frame.new((80 * zoom, 21 * zoom))
-  draw(edit frame, App { route, trip })
+  draw(edit frame, App { job: :practice(route), trip })
   shot = Screenshot(frame)
   (x, hip) = shot.find_pixel(trouser_blue) else panic("the courier is out of sight")
   Sight { shot, zoom, x, y: hip + 2 * zoom }
@@ -57,7 +57,7 @@ fn play_until(edit trip: Delivery, column: Int) {
 test "just the edges that take a boost have a sign, and orange on their last two pixels" {
   (route, zoom) = (each(Route.all), each(1, 2))
   buildings = route.town().buildings
-  roof: Color = :numbered(art.palette(route).roof)
+  roof: Color = :numbered(art.palette(route.time_of_day).roof)
   var trip = Delivery.new(route.town())
   for index in 1..buildings.size {
     play_until(edit trip, buildings[index - 1].right - 1)
@@ -132,7 +132,7 @@ test "the roofs and chimneys are drawn just where the courier can stand" {
   place = route.town()
   var frame = Frame.new((place.door(), 20))
   var view = Picture.covering(frame)
-  draw_town(edit view, place, art.palette(route))
+  draw_town(edit view, place, art.palette(route.time_of_day))
   view.paint(edit frame)
 
   shot = Screenshot(frame)

@@ -42,13 +42,14 @@ pub fn Shift.of(number: ShiftNumber, take orders: List<Order>) -> Shift {
 pub fn Shift.order(self) -> read Order { @orders[@earlier.size] }
 pub fn Shift.is_on_last_order(self) -> Bool { @earlier.size == order_count - 1 }
 
-pub fn Shift.move_on(edit self, receipt: Receipt) {
+// Moves on to the next order.
+pub fn Shift.after(self, receipt: Receipt) -> Shift {
   proved require not @is_on_last_order()
 
-  @earlier.push(receipt)
+  Shift { ..self, earlier: @earlier + [receipt] }
 }
 
-pub fn Shift.start_again(edit self) { @earlier.clear() }
+pub fn Shift.restarted(self) -> Shift { Shift { ..self, earlier: [] } }
 
 // `latest` is the receipt for the order in hand, once its trip is over.
 pub fn Shift.receipts(self, latest: Receipt?) -> List<Receipt> {

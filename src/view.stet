@@ -5,6 +5,7 @@ import ./cards
 import ./dashboard
 import ./delivery { Delivery, ticks_per_second }
 import ./scene
+import ./shift { Shift, last_number }
 
 const tick = 1s / ticks_per_second
 
@@ -32,10 +33,12 @@ fn handle_menu_keys(edit app: App) {
     :paused => if is_letter_pressed('p') { app.mode = :playing }
   }
 
-  if is_letter_pressed('r') { app.take_order(app.route) }
+  if is_letter_pressed('r') { app.restart() }
+  if is_letter_pressed('n') { app.move_on() }
+  if not app.is_racing() and is_letter_pressed('t') {
+    app.take_order(:shift(Shift.new(1 + Random.below(last_number))))
+  }
 
-  // N is next to B, so it mustn't throw a trip away.
-  if not app.is_racing() and is_letter_pressed('n') { app.take_order(app.route.next()) }
   if is_letter_pressed('q') { ui.quit() }
 }
 

@@ -1,12 +1,13 @@
 // A Session runs the view with no terminal.
+import ./app { Job, Mode }
 import ./autopilot { Autopilot }
 
 const right = "\x1b[C"
 
 type Game { app: App, session: ui.Session }
 
-fn Game.new(size: (Int, Int) = (80, 24)) -> Game {
-  var game = Game { app: App.new(), session: ui.Session.new(size) }
+fn Game.new(size: (Int, Int) = (80, 24), take app: App = App.new()) -> Game {
+  var game = Game { app, session: ui.Session.new(size) }
   _ = game.screen()
   game
 }
@@ -179,7 +180,7 @@ test "a courier who runs out of time gets a receipt for nothing" {
 test "n does nothing in the middle of a trip" {
   var game = Game()
   game.press("dn")
-  expect game.app.is_racing() and game.app.route is :morning
+  expect game.app.is_racing() and game.app.job is :practice(:morning)
 }
 
 test "a boost leaves a trail of soda, which falls away" {
@@ -219,4 +220,142 @@ test "whatever keys are pressed, the meters tell the truth and add up to 24 sips
     expect gauge == game.app.trip.bottle.gauge() and seconds == game.app.trip.seconds_left()
     expect if sips == 24 { not screen.contains("sprayed") } else { numbers[3] == 24 - sips }
   }
+}
+
+fn Game.on_shift(take shift: Shift) -> Game { Game(app: App.new(:shift(shift))) }
+
+fn Game.shift(self) -> Shift {
+  :shift(shift) = @app.job else panic("it's practice")
+  shift
+}
+
+fn Game.progress(self) -> (Job, Delivery, Mode) { (@app.job, @app.trip, @app.mode) }
+fn Game.bottom_line(edit self) -> Text { @screen().lines()[23].trim() }
+
+// These ticks aren't drawn either.
+fn Game.skip(edit self, ticks: Int) {
+  for _ in 0..ticks { @app.tick() }
+}
+
+fn Game.wait_for_receipt(edit self) { @skip(60) }
+
+fn Game.make_clean_run(edit self) {
+  @run_to_door()
+  @press("s")
+  while @app.trip.bottle.gauge() >= 50 { @skip(1) }
+  @press("\r")
+  @wait_for_receipt()
+}
+
+fn Game.give_up(edit self) {
+  @press("dpn")
+  @wait_for_receipt()
+}
+
+const order_names: List<Str> = ["Par", "Total so far", "Goal"]
+
+test "clean runs of shift 42 earn each order's par" {
+  var game = Game.on_shift(Shift.new(42))
+  pars = ["$6.72", "$5.76", "$4.50", "$3.00", "$3.06"]
+  totals = ["$0.00", "$6.72", "$12.48", "$16.98", "$19.98", "$23.04"]
+  for index, sips in [21, 18, 15, 12, 9] {
+    expect game.screen().contains("SHIFT 42") and game.screen().contains("Order {index + 1} of 5")
+    expect game.receipt(order_names) == [pars[index], totals[index], "$20.73"]
+    game.make_clean_run()
+    expect game.receipt(["Delivered", "TIP", "Par", "Shift total"])
+      == ["{sips} sips", pars[index], pars[index], totals[index + 1]]
+
+    game.press("n")
+  }
+}
+
+test "N from a pause gives up each order of shift 7" {
+  var game = Game.on_shift(Shift.new(7))
+  for _ in 0..5 {
+    game.give_up()
+    expect game.screen().contains("YOU GAVE UP")
+    expect game.receipt(["Delivered", "Sprayed", "TIP"]) == ["0 sips", "24 sips", "$0.00"]
+    game.press("n")
+  }
+
+  expect game.screen().contains("Order 1 of 3")
+}
+
+test "giving up on the doorstep still drops the bottle" {
+  var game = Game.on_shift(Shift.new(7))
+  game.run_to_door()
+  game.press("pn")
+  game.wait(1500ms)
+  expect game.receipt(["Delivered", "Sprayed", "TIP"]) == ["0 sips", "24 sips", "$0.00"]
+}
+
+test "in a shift, N does nothing on an order's card, or before the receipt shows" {
+  var game = Game.on_shift(Shift.new(7))
+  game.press(each("", "dpn"))
+  before = game.progress()
+  game.press("nn")
+  expect game.progress() == before
+}
+
+test "R, T and N do nothing while a shift's clock runs" {
+  var game = Game.on_shift(Shift.new(7))
+  game.press("d")
+  game.wait(100ms)
+  before = game.progress()
+  game.press(each("r", "t", "n"))
+  expect game.progress() == before
+}
+
+test "at any other time, R starts the whole shift again" {
+  var game = Game.on_shift(Shift.new(42))
+  game.make_clean_run()
+  game.press(each("", "n", "ndp", "ndpn"))
+  game.press("r")
+  expect game.app.job == :shift(Shift.new(42)) and game.app.trip == App.new(game.app.job).trip
+  expect game.screen().contains("Order 1 of 5") and game.receipt(["Total so far"]) == ["$0.00"]
+}
+
+test "T takes a shift by chance, unless the clock is running" {
+  var game = Game()
+  game.press("dt")
+  expect game.app.is_racing() and game.app.job is :practice(_)
+
+  game.press(each("p", "r"))
+  var numbers = Set<Int>()
+  for _ in 0..4 {
+    game.press("t")
+    expect game.screen().contains("SHIFT {game.shift().number}") and game.app.mode is :briefing
+    numbers.add(game.shift().number)
+  }
+
+  expect numbers.size > 1
+}
+
+test "the bottom line names the keys that matter in a shift" {
+  var game = Game.on_shift(Shift.new(7))
+  expect game.bottom_line()
+    == "→ set off  ↓ stop  Space jump  B boost  R restart shift  T new shift  Q quit"
+
+  game.press("d")
+  expect game.bottom_line() == "←→ run   ↓ stop   Space jump   B boost   P pause   Q quit"
+  while game.app.trip.stage is :on_roofs { game.skip(1) }
+  expect game.bottom_line() == "Into the trash! Climbing back up…   P pause   Q quit"
+  game.press("p")
+  expect game.bottom_line()
+    == "P carry on   N give up this order   R restart shift   T new shift   Q quit"
+
+  game.press("n")
+  expect game.bottom_line() == "R restart shift   T new shift   Q quit"
+  game.wait_for_receipt()
+  expect game.bottom_line() == "N next order   R restart shift   T new shift   Q quit"
+}
+
+test "in practice, the bottom line offers a shift whenever the clock isn't running" {
+  var game = Game()
+  expect game.bottom_line().ends_with("N next order   T shift   Q quit")
+  game.press("dp")
+  expect game.bottom_line().ends_with("N next order   T take a shift   Q quit")
+  game.press("p")
+  game.skip(2400)
+  expect game.bottom_line() == "R try again   N next order   T take a shift   Q quit"
 }
