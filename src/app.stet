@@ -24,8 +24,8 @@ fn Job.town(self) -> Town {
   }
 }
 
-// The clock only runs while `playing`.
-pub type Mode = briefing | playing | paused
+// The clock only runs while `playing`. Only a shift has a summary.
+pub type Mode = briefing | playing | paused | summary
 
 // The receipt waits for this long, while the bottle is opened or dropped.
 const ending_ticks = ticks_per_second * 3 / 2
@@ -66,12 +66,17 @@ pub fn App.move_on(edit self) {
 
   match @job {
     :practice(route) => @take_order(:practice(route.next()))
-    :shift(shift) => if @mode is :paused {
-      @give_up()
-    } else if @shown_receipt() is some(receipt) {
-      @take_order(
-        if shift.is_on_last_order() { :practice(:morning) } else { :shift(shift.after(receipt)) }
-      )
+    :shift(shift) => match @mode {
+      :briefing => {}
+      :paused => @give_up()
+      :playing => if @shown_receipt() is some(receipt) {
+        if shift.is_on_last_order() {
+          @mode = :summary
+        } else {
+          @take_order(:shift(shift.after(receipt)))
+        }
+      }
+      :summary => @take_order(:practice(:morning))
     }
   }
 }
@@ -94,7 +99,7 @@ pub fn App.best_tip(self, route: Route) -> Cents {
 }
 
 pub fn App.is_moving(self) -> Bool {
-  @mode is :playing and (@ending_ticks_left > 0 or not @splashes.drops.is_empty())
+  @mode is :playing | :summary and (@ending_ticks_left > 0 or not @splashes.drops.is_empty())
 }
 
 pub fn App.tick(edit self) {

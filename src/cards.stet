@@ -1,4 +1,4 @@
-// The cards that lie over the picture: the order, the pause and the receipt.
+// The cards that lie over the picture: the order, the pause, the receipt and a shift's summary.
 import extra/tui { Frame, Style }
 import ./app { App }
 import ./art
@@ -8,27 +8,35 @@ import ./delivery { Receipt }
 import ./picture
 import ./routes { Route }
 import ./shift { Shift, order_count }
-import ./tip { cents_per_sip, dollars }
+import ./tip { Cents, cents_per_sip, dollars }
 
 const card_width = 46
 const game_title = "SHAKEN SODA DELIVERY"
 
 pub fn draw(edit frame: Frame, state: App) {
-  // The receipt keeps clear of the door, on the right, and the others of the shop, on the left.
-  if state.shown_receipt() is some(receipt) {
-    column = max(0, frame.columns / 2 - card_width + 7)
-    return draw_card(edit frame, column, verdict(state, receipt), receipt_lines(state, receipt))
+  (title, lines) = words(state) else return
+
+  // After a trip, a card keeps clear of the door, on the right, and otherwise of the shop.
+  column = if state.trip.is_over() {
+    frame.columns / 2 - card_width + 7
+  } else {
+    min(frame.columns / 3, frame.columns - card_width)
   }
 
-  column = max(0, min(frame.columns / 3, frame.columns - card_width))
-  match state.mode {
-    :briefing => match state.job {
-      :practice(route) => draw_card(edit frame, column, game_title, practice_lines(state, route))
-      :shift(shift) =>
-        draw_card(edit frame, column, "{game_title}: SHIFT {shift.number}", shift_lines(shift))
+  draw_card(edit frame, max(0, column), title, lines)
+}
+
+// Returns the title and the lines of the card that's showing.
+fn words(state: App) -> (Text, List<Text>)? {
+  match (state.mode, state.job) {
+    (:briefing, :practice(route)) => (game_title, practice_lines(state, route))
+    (:briefing, :shift(shift)) => ("{game_title}: SHIFT {shift.number}", shift_lines(shift))
+    (:paused, _) => ("PAUSED", ["The clock and the gauge are waiting."])
+    (:summary, :shift(shift)) => summary(shift, try state.shown_receipt())
+    (:playing | :summary, _) => {
+      receipt = try state.shown_receipt()
+      (verdict(state, receipt), receipt_lines(state, receipt))
     }
-    :paused => draw_card(edit frame, column, "PAUSED", ["The clock and the gauge are waiting."])
-    :playing => {}
   }
 }
 
@@ -119,6 +127,33 @@ fn receipt_lines(state: App, receipt: Receipt) -> List<Text> {
   }
 
   lines
+}
+
+fn summary(shift: Shift, last: Receipt) -> (Text, List<Text>) {
+  (receipts, total) = (shift.receipts(last), shift.total(last))
+  var lines: List<Text> = [summary_row("Order", "Delivered", "Sprayed", "Tip", "Par")]
+  for index, receipt in receipts {
+    lines.push(results("{index + 1}", [receipt], receipt.tip, shift.orders[index].par))
+  }
+
+  lines.extend([
+    results("Total", receipts, total, shift.total_par()),
+    "",
+    entry("Goal", dollars(shift.goal())),
+  ])
+
+  outcome = if shift.is_won_by(total) { "YOU WON!" } else { "SHORT OF THE GOAL. NO WIN." }
+  ("SHIFT {shift.number}: {outcome}", lines)
+}
+
+fn results(name: Str, receipts: [Receipt], tip: Cents, par: Cents) -> Text {
+  delivered = receipts.sum(receipt => receipt.serving.delivered)
+  sprayed = receipts.sum(receipt => receipt.serving.sprayed)
+  summary_row(name, "{delivered}", "{sprayed}", dollars(tip), dollars(par))
+}
+
+fn summary_row(name: Str, delivered: Str, sprayed: Str, tip: Str, par: Str) -> Text {
+  "{name.pad_end(5)}{delivered.pad_start(11)}{sprayed.pad_start(10)}{tip.pad_start(8)}{par.pad_start(8)}"
 }
 
 fn entry(name: Str, value: Str) -> Text { name.pad_end(card_width - 4 - value.size, '.') + value }

@@ -4,6 +4,7 @@ import extra/tui { Frame, Style }
 import ./app { App }
 import ./bottle { Psi, Sips, eruption_psi, is_in_the_red, max_psi }
 import ./delivery { Delivery }
+import ./shift { Shift }
 
 const psi_per_cell = 5
 const hurry_seconds = 10
@@ -69,7 +70,7 @@ fn draw_map(edit frame: Frame, trip: Delivery) {
 pub fn show_advice(state: App) {
   advice = match state.job {
     :practice(_) => practice_advice(state)
-    :shift(_) => shift_advice(state)
+    :shift(shift) => shift_advice(state, shift)
   }
 
   ui.label(advice, align: :center)
@@ -79,19 +80,21 @@ fn practice_advice(state: App) -> Text {
   match state.mode {
     :briefing => "→ set off   ↓ stop   Space jump   B boost   N next order   T shift   Q quit"
     :paused => "P carry on   R start again   N next order   T take a shift   Q quit"
-    :playing if state.trip.is_over() => "R try again   N next order   T take a shift   Q quit"
-    :playing => advice_on_the_way(state.trip, "P pause   R restart   Q quit")
+    :playing if state.is_racing() => advice_on_the_way(state.trip, "P pause   R restart   Q quit")
+    :playing | :summary => "R try again   N next order   T take a shift   Q quit"
   }
 }
 
-fn shift_advice(state: App) -> Text {
+fn shift_advice(state: App, shift: Shift) -> Text {
   leaving = "R restart shift   T new shift   Q quit"
   match state.mode {
     :briefing => "→ set off  ↓ stop  Space jump  B boost  R restart shift  T new shift  Q quit"
     :paused => "P carry on   N give up this order   {leaving}"
-    :playing if state.shown_receipt() is not none => "N next order   {leaving}"
-    :playing if state.trip.is_over() => leaving
-    :playing => advice_on_the_way(state.trip, "P pause   Q quit")
+    :playing if state.is_racing() => advice_on_the_way(state.trip, "P pause   Q quit")
+    :playing if state.shown_receipt() is none => leaving
+    :playing if shift.is_on_last_order() => "N summary   {leaving}"
+    :playing => "N next order   {leaving}"
+    :summary => "N back to practice   {leaving}"
   }
 }
 

@@ -31,6 +31,7 @@ fn handle_menu_keys(edit app: App) {
     }
     :playing => if app.is_racing() and is_letter_pressed('p') { app.mode = :paused }
     :paused => if is_letter_pressed('p') { app.mode = :playing }
+    :summary => {}
   }
 
   if is_letter_pressed('r') { app.restart() }

@@ -1,6 +1,7 @@
 // A Session runs the view with no terminal.
 import ./app { Job, Mode }
 import ./autopilot { Autopilot }
+import ./tip { dollars }
 
 const right = "\x1b[C"
 
@@ -254,7 +255,7 @@ fn Game.give_up(edit self) {
 
 const order_names: List<Str> = ["Par", "Total so far", "Goal"]
 
-test "clean runs of shift 42 earn each order's par" {
+test "clean runs of shift 42 earn each order's par, and win it" {
   var game = Game.on_shift(Shift.new(42))
   pars = ["$6.72", "$5.76", "$4.50", "$3.00", "$3.06"]
   totals = ["$0.00", "$6.72", "$12.48", "$16.98", "$19.98", "$23.04"]
@@ -267,6 +268,20 @@ test "clean runs of shift 42 earn each order's par" {
 
     game.press("n")
   }
+
+  for line in [
+    "SHIFT 42: YOU WON!",
+    "Order  Delivered   Sprayed     Tip     Par",
+    "1             21         3   $6.72   $6.72",
+    "2             18         6   $5.76   $5.76",
+    "3             15         9   $4.50   $4.50",
+    "4             12        12   $3.00   $3.00",
+    "5              9        15   $3.06   $3.06",
+    "Total         75        45  $23.04  $23.04",
+    "Goal................................$20.73",
+  ] {
+    expect game.screen().contains(line)
+  }
 }
 
 test "N from a pause gives up each order of shift 7" {
@@ -278,6 +293,10 @@ test "N from a pause gives up each order of shift 7" {
     game.press("n")
   }
 
+  expect game.screen().contains("SHIFT 7: SHORT OF THE GOAL. NO WIN.")
+  expect game.screen()
+    .contains("Total          0       120   $0.00  {dollars(Shift.new(7).total_par())}")
+  game.press("n")
   expect game.screen().contains("Order 1 of 3")
 }
 
@@ -348,6 +367,15 @@ test "the bottom line names the keys that matter in a shift" {
   expect game.bottom_line() == "R restart shift   T new shift   Q quit"
   game.wait_for_receipt()
   expect game.bottom_line() == "N next order   R restart shift   T new shift   Q quit"
+
+  for _ in 0..4 {
+    game.press("n")
+    game.give_up()
+  }
+
+  expect game.bottom_line() == "N summary   R restart shift   T new shift   Q quit"
+  game.press("n")
+  expect game.bottom_line() == "N back to practice   R restart shift   T new shift   Q quit"
 }
 
 test "in practice, the bottom line offers a shift whenever the clock isn't running" {
@@ -358,4 +386,18 @@ test "in practice, the bottom line offers a shift whenever the clock isn't runni
   game.press("p")
   game.skip(2400)
   expect game.bottom_line() == "R try again   N next order   T take a shift   Q quit"
+}
+
+test "the summary lists an order that was given up in its place, and R starts again from there" {
+  var game = Game.on_shift(Shift.new(42))
+  for index in 0..5 {
+    if index == 1 { game.give_up() } else { game.make_clean_run() }
+    game.press("n")
+  }
+
+  expect game.screen().contains("2              0        24   $0.00   $5.76")
+  expect game.screen().contains("Total         57        63  $17.28  $23.04")
+  expect game.screen().contains("NO WIN")
+  game.press("r")
+  expect game.app.job == :shift(Shift.new(42)) and game.screen().contains("Order 1 of 5")
 }
