@@ -1,11 +1,11 @@
-// The program's state: which order is being played, and the best tips so far. This module knows
+// The program's state: which order is being played, and the records so far. This module knows
 // nothing about the screen or the keys.
 import ./bookings { Booking }
 import ./delivery { Delivery, Receipt, is_hard_landing, ticks_per_second }
+import ./records { Records }
 import ./routes { Route }
 import ./shift { Shift }
 import ./splashes { Splashes }
-import ./tip { Cents }
 import ./town { Town }
 
 pub type Job = practice(Route) | shift(Shift)
@@ -34,7 +34,7 @@ pub data App {
   job: Job,
   trip: Delivery,
   mode: Mode = :briefing,
-  best_tips: Map<Route, Cents> = Map(),
+  records: Records = Records.new(),
   splashes: Splashes = Splashes.new(),
   has_spilled: Bool = false,
   ending_ticks_left: Size = ending_ticks,
@@ -48,8 +48,7 @@ pub fn App.take_order(edit self, take job: Job) {
   // Every try gets a full bottle and a full minute, which hasn't started yet.
   claim @trip.bottle.sips == 24 and @trip.ticks_left == 60 * 40 and @mode is :briefing
 
-  if @job is :practice(route) { @best_tips[route] = @best_tip(route) }
-  self = App { trip: Delivery.new(job.town()), job, best_tips: @best_tips }
+  self = App { trip: Delivery.new(job.town()), job, records: @records }
 }
 
 // A shift's order gets one try, so there it's the whole shift that starts again.
@@ -85,17 +84,31 @@ fn App.give_up(edit self) {
   @has_spilled = @trip.bottle.sips > 0
   @trip.give_up()
   @mode = :playing
+  @note_result()
+}
+
+pub fn App.ring_bell(edit self) {
+  @trip.ring_bell()
+  @note_result()
+}
+
+// Everything that can end a trip calls this, so a record doesn't wait for the receipt.
+pub fn App.note_result(edit self) {
+  receipt = @trip.receipt() else return
+  match @job {
+    :practice(route) => @records.note_tip(route, receipt.tip)
+    :shift(shift) => {
+      if not shift.is_on_last_order() { return }
+      total = shift.total(receipt)
+      @records.note_shift(shift.number, total, shift.is_won_by(total))
+    }
+  }
 }
 
 pub fn App.is_racing(self) -> Bool { @mode is :playing and not @trip.is_over() }
 
 pub fn App.shown_receipt(self) -> Receipt? {
   if @ending_ticks_left == 0 { @trip.receipt() } else { none }
-}
-
-// This includes the trip that has just ended.
-pub fn App.best_tip(self, route: Route) -> Cents {
-  max(@best_tips.get(route) else 0, @trip.receipt()?.tip else 0)
 }
 
 pub fn App.is_moving(self) -> Bool {
@@ -115,6 +128,7 @@ pub fn App.tick(edit self) {
 
   @has_spilled = had_soda and @trip.stage is :dropped
   if @trip.is_cap_loose() { @splashes.jet(@trip.courier) }
+  @note_result()
 }
 
 fn App.play_ending(edit self) {

@@ -6,6 +6,7 @@ import ./bookings { Booking }
 import ./bottle { Serving, eruption_psi, full_sips, sips_per_blast }
 import ./delivery { Receipt }
 import ./picture
+import ./records { Records }
 import ./routes { Route }
 import ./shift { Shift, order_count }
 import ./tip { Cents, cents_per_sip, dollars }
@@ -29,10 +30,11 @@ pub fn draw(edit frame: Frame, state: App) {
 // Returns the title and the lines of the card that's showing.
 fn words(state: App) -> (Text, List<Text>)? {
   match (state.mode, state.job) {
-    (:briefing, :practice(route)) => (game_title, practice_lines(state, route))
-    (:briefing, :shift(shift)) => ("{game_title}: SHIFT {shift.number}", shift_lines(shift))
+    (:briefing, :practice(route)) => (game_title, practice_lines(route, state.records))
+    (:briefing, :shift(shift)) =>
+      ("{game_title}: SHIFT {shift.number}", shift_lines(shift, state.records))
     (:paused, _) => ("PAUSED", ["The clock and the gauge are waiting."])
-    (:summary, :shift(shift)) => summary(shift, try state.shown_receipt())
+    (:summary, :shift(shift)) => summary(shift, try state.shown_receipt(), state.records)
     (:playing | :summary, _) => {
       receipt = try state.shown_receipt()
       (verdict(state, receipt), receipt_lines(state, receipt))
@@ -50,25 +52,38 @@ fn draw_card(edit frame: Frame, column: Int, title: Str, lines: [Text]) {
   }
 }
 
-fn practice_lines(state: App, route: Route) -> List<Text> {
+fn practice_lines(route: Route, records: Records) -> List<Text> {
   var lines = order_lines(route.booking(), Int(route) + 1, Route.all.size)
-  if state.best_tip(route) > 0 {
-    lines.extend(["", "Your best tip here is {dollars(state.best_tip(route))}."])
+  lines.push("")
+  if records.best_tip(route) > 0 {
+    lines.push("Your best tip here is {dollars(records.best_tip(route))}.")
   }
 
+  lines.push(shifts_won(records))
   lines
 }
 
-fn shift_lines(shift: Shift) -> List<Text> {
+fn shift_lines(shift: Shift, records: Records) -> List<Text> {
   var lines = order_lines(shift.order().booking, shift.earlier.size + 1, order_count)
   lines.extend([
     "",
     entry("Par", dollars(shift.order().par)),
     entry("Total so far", dollars(shift.total(none))),
-    entry("Goal", dollars(shift.goal())),
   ])
+
+  lines + targets(shift, records)
+}
+
+fn targets(shift: Shift, records: Records) -> List<Text> {
+  var lines: List<Text> = [entry("Goal", dollars(shift.goal()))]
+  if records.best_total(shift.number) is some(best) {
+    lines.push(entry("Best total", dollars(best)))
+  }
+
   lines
 }
+
+fn shifts_won(records: Records) -> Text { entry("Shifts won", "{records.shifts_won()}") }
 
 fn order_lines(booking: Booking, position: Int, count: Int) -> List<Text> {
   [
@@ -119,7 +134,7 @@ fn receipt_lines(state: App, receipt: Receipt) -> List<Text> {
   if serving.has_erupted { lines.push(entry("Soaked customer", "half the tip")) }
   lines.extend(["", entry("TIP", dollars(receipt.tip))])
   match state.job {
-    :practice(route) => lines.push(entry("Best here", dollars(state.best_tip(route))))
+    :practice(route) => lines.push(entry("Best here", dollars(state.records.best_tip(route))))
     :shift(shift) => lines.extend([
       entry("Par", dollars(shift.order().par)),
       entry("Shift total", dollars(shift.total(receipt))),
@@ -129,18 +144,16 @@ fn receipt_lines(state: App, receipt: Receipt) -> List<Text> {
   lines
 }
 
-fn summary(shift: Shift, last: Receipt) -> (Text, List<Text>) {
+fn summary(shift: Shift, last: Receipt, records: Records) -> (Text, List<Text>) {
   (receipts, total) = (shift.receipts(last), shift.total(last))
   var lines: List<Text> = [summary_row("Order", "Delivered", "Sprayed", "Tip", "Par")]
   for index, receipt in receipts {
     lines.push(results("{index + 1}", [receipt], receipt.tip, shift.orders[index].par))
   }
 
-  lines.extend([
-    results("Total", receipts, total, shift.total_par()),
-    "",
-    entry("Goal", dollars(shift.goal())),
-  ])
+  lines.extend([results("Total", receipts, total, shift.total_par()), ""])
+  lines.extend(targets(shift, records))
+  lines.push(shifts_won(records))
 
   outcome = if shift.is_won_by(total) { "YOU WON!" } else { "SHORT OF THE GOAL. NO WIN." }
   ("SHIFT {shift.number}: {outcome}", lines)

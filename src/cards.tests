@@ -12,7 +12,9 @@ fn card(state: App) -> List<Text> {
 }
 
 fn receipt_card(trip: Delivery) -> List<Text> {
-  card(App { job: :practice(:morning), trip, mode: :playing, ending_ticks_left: 0 })
+  var state = App { job: :practice(:morning), trip, mode: :playing, ending_ticks_left: 0 }
+  state.note_result()
+  card(state)
 }
 
 // Reads the amount on the line that starts with `name`, without the help of `dollars`.

@@ -20,6 +20,7 @@ pub fn show(edit app: App) {
 
   if app.is_moving() and ui.every("tick", tick) { app.tick() }
   if app.is_racing() { steer(edit app.trip) }
+  if app.is_racing() and ui.is_pressed(:enter) { app.ring_bell() }
   handle_menu_keys(edit app)
 }
 
@@ -50,7 +51,6 @@ fn steer(edit trip: Delivery) {
   if ui.is_pressed(:down) or is_letter_pressed('s') { trip.stop() }
   if ui.is_pressed(:up) or ui.is_pressed(:char(' ')) or is_letter_pressed('w') { trip.jump() }
   if is_letter_pressed('b') { _ = trip.loosen_cap() }
-  if ui.is_pressed(:enter) { trip.ring_bell() }
 }
 
 fn is_right_pressed() -> Bool { ui.is_pressed(:right) or is_letter_pressed('d') }

@@ -1,7 +1,11 @@
 // A Session runs the view with no terminal.
 import ./app { Job, Mode }
 import ./autopilot { Autopilot }
+import ./records { Records }
+import ./routes { Route }
+import ./shift { Order }
 import ./tip { dollars }
+import ./town { Plan, Town }
 
 const right = "\x1b[C"
 
@@ -400,4 +404,111 @@ test "the summary lists an order that was given up in its place, and R starts ag
   expect game.screen().contains("NO WIN")
   game.press("r")
   expect game.app.job == :shift(Shift.new(42)) and game.screen().contains("Order 1 of 5")
+}
+
+// The doorstep is a long drop from the shop, so a test can choose its tip. The goal is $22.59.
+fn shift_next_door() -> Shift {
+  town = Town.new([Plan { gap: 0, width: 20, height: 30 }, Plan { gap: 0, width: 45, height: 2 }])
+  booking = Route.morning.booking()
+  Shift.of(9, [819, 648, 480, 348, 216].map(par => Order { booking, town, par }))
+}
+
+// Passes the time on the doorstep, and rings with these sips and seconds, and at least this
+// pressure.
+fn Game.ring_with(edit self, sips: Int, psi: Int, seconds: Int) {
+  @press("d")
+  while not @app.trip.is_on_doorstep() { @skip(1) }
+  @press("s")
+  while @app.trip.bottle.sips > sips {
+    @press("b")
+    @skip(45)
+  }
+
+  while @app.trip.seconds_left() > seconds or @app.trip.bottle.gauge() < psi {
+    if @app.trip.bottle.gauge() < psi { @app.trip.run(:left) }
+    @skip(1)
+    if @app.trip.courier.is_running { @app.trip.run(:right) }
+    @skip(1)
+    @app.trip.stop()
+  }
+
+  @press("\r")
+}
+
+fn Game.next_order(edit self) {
+  @wait_for_receipt()
+  @press("n")
+}
+
+test "an eruption adds its halved tip to the total, and R then starts again with no record" {
+  var game = Game.on_shift(shift_next_door())
+  game.ring_with(sips: 21, psi: 0, seconds: 26)
+  game.next_order()
+  expect game.receipt(["Total so far"]) == ["$7.56"]
+
+  game.ring_with(sips: 18, psi: 55, seconds: 20)
+  game.wait_for_receipt()
+  expect game.receipt(["Opened at", "Delivered", "Sprayed", "TIP", "Shift total"])
+    == ["55 psi", "8 sips", "16 sips", "$1.20", "$8.76"]
+
+  game.press("r")
+  expect game.screen().contains("SHIFT 9") and game.screen().contains("Order 1 of 5")
+  expect game.receipt(["Total so far"]) == ["$0.00"] and game.app.records == Records.new()
+}
+
+// Gives up the first orders, and rings for the last ones. It doesn't wait for the fifth receipt.
+fn Game.end_shift(edit self, rings: [(Int, Int, Int)]) {
+  for _ in rings.size..5 {
+    @give_up()
+    @press("n")
+  }
+
+  for index, (sips, psi, seconds) in rings {
+    if index > 0 { @next_order() }
+    @ring_with(sips, psi, seconds)
+  }
+}
+
+test "a shift's best total only rises, and its win counts once" {
+  var game = Game.on_shift(shift_next_door())
+  expect not game.screen().contains("Best total")
+  game.end_shift([(24, 53, 22), (18, 0, 49), (18, 0, 49)])
+  expect not game.screen().contains("TIP")
+  game.press("r")
+  expect game.receipt(["Goal", "Best total"]) == ["$22.59", "$23.00"]
+
+  for (seconds, total, best) in [(15, "$18.00", "$23.00"), (40, "$24.00", "$24.00")] {
+    game.end_shift([(24, 0, 40), (24, 0, seconds)])
+    game.next_order()
+    expect game.screen().contains("{total}  $25.11")
+    expect game.receipt(["Best total", "Shifts won"]) == [best, "1"]
+    game.press("r")
+  }
+
+  expect Route.all.all(route => game.app.records.best_tip(route) == 0)
+}
+
+test "the fifth order ends a shift however it ends, and practice cards count the wins" {
+  var game = Game.on_shift(shift_next_door())
+  for _ in 0..4 {
+    game.ring_with(sips: 24, psi: 0, seconds: 50)
+    game.next_order()
+  }
+
+  game.press("ds")
+  expect game.app.records == Records.new()
+  if each(true, false) { game.press("pn") } else { game.skip(2400) }
+  expect game.app.records.best_total(9) == 4 * 24 * 60
+
+  game.next_order()
+  game.press("n")
+  expect game.screen().contains("Order 1 of 3") and game.receipt(["Shifts won"]) == ["1"]
+  expect not game.screen().contains("best tip")
+}
+
+test "a shift that's lost has a best total, and isn't counted as won" {
+  var game = Game.on_shift(shift_next_door())
+  game.end_shift([(24, 0, 40)])
+  game.next_order()
+  expect game.receipt(["Best total", "Shifts won"]) == ["$12.00", "0"]
 }
