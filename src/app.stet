@@ -35,6 +35,9 @@ pub data App {
   trip: Delivery,
   mode: Mode = :briefing,
   records: Records = Records.new(),
+  // These say that the records have to be saved now, and whether that worked the last time.
+  is_save_due: Bool = false,
+  is_saving: Bool = true,
   splashes: Splashes = Splashes.new(),
   has_spilled: Bool = false,
   ending_ticks_left: Size = ending_ticks,
@@ -48,7 +51,7 @@ pub fn App.take_order(edit self, take job: Job) {
   // Every try gets a full bottle and a full minute, which hasn't started yet.
   claim @trip.bottle.sips == 24 and @trip.ticks_left == 60 * 40 and @mode is :briefing
 
-  self = App { trip: Delivery.new(job.town()), job, records: @records }
+  self = App { ..App.new(job), records: @records, is_save_due: @is_save_due, is_saving: @is_saving }
 }
 
 // A shift's order gets one try, so there it's the whole shift that starts again.
@@ -103,6 +106,8 @@ pub fn App.note_result(edit self) {
       @records.note_shift(shift.number, total, shift.is_won_by(total))
     }
   }
+
+  @is_save_due = true
 }
 
 pub fn App.is_racing(self) -> Bool { @mode is :playing and not @trip.is_over() }

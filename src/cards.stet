@@ -16,6 +16,7 @@ const game_title = "SHAKEN SODA DELIVERY"
 
 pub fn draw(edit frame: Frame, state: App) {
   (title, lines) = words(state) else return
+  warning: List<Text> = if state.is_saving { [] } else { ["Records aren't being saved."] }
 
   // After a trip, a card keeps clear of the door, on the right, and otherwise of the shop.
   column = if state.trip.is_over() {
@@ -24,7 +25,7 @@ pub fn draw(edit frame: Frame, state: App) {
     min(frame.columns / 3, frame.columns - card_width)
   }
 
-  draw_card(edit frame, max(0, column), title, lines)
+  draw_card(edit frame, max(0, column), title, lines + warning)
 }
 
 // Returns the title and the lines of the card that's showing.

@@ -7,24 +7,33 @@ import screen_io { ScreenIo }
 import terminal
 import extra/term_ui as ui
 import ./app { App }
+import ./record_file
 import ./shift { Shift, ShiftNumber }
 import ./view
 
 // Carry a bottle of soda over the rooftops in a minute, without letting it erupt.
 data Options {
   shift: ShiftNumber?,  // open on shift N, from 1 to 9999
+  records: cli.File?,   // keep records in FILE, and not in ~/.shaken-soda-records.json
 }
 
-Options is cli.Cli { shift as "--shift N" }
+Options is cli.Cli { shift as "--shift N", records as "--records FILE" }
 
 // How long the program has to finish after a signal such as SIGTERM.
 const time_to_stop = 5s
 
+// There's no path if the player has no home folder.
+fn sync_records(edit app: App, path: Path?) {
+  app.is_saving = path is some(file) and record_file.sync(file, edit app.records)
+  app.is_save_due = false
+}
+
 // Takes over the terminal, runs the view until it ends, and then puts the terminal back.
-fn run_on_screen(edit app: App) -> ui.Ending {
+fn run_on_screen(edit app: App, records_path: Path?) -> ui.Ending {
   (ending, received) = terminal.full_screen(time_to_stop, screen => with ScreenIo = screen.io() {
     ui.run(edit app, (edit draft, edit provider) => with ui.View = edit provider {
       view.show(edit draft)
+      if draft.is_save_due { sync_records(edit draft, records_path) }
     })
   })
 
@@ -41,7 +50,9 @@ fn main() -> u8 {
     App.new()
   }
 
-  ending = run_on_screen(edit app) catch e {
+  records_path = options.records?.path() else record_file.default_path()
+  sync_records(edit app, records_path)
+  ending = run_on_screen(edit app, records_path) catch e {
     return io.report(1, "soda: can't use the terminal: {e}")
   }
 

@@ -45,6 +45,12 @@ test "it says so if there's no terminal" {
   expect main() == 1 and Log.lines.any(line => line.contains("can't use the terminal"))
 }
 
+test "with no home folder, the card says that records aren't being saved" {
+  run_as_written()
+  Stdin.after(1s, "q")
+  expect main() == 0 and Stdout.out.contains("Records aren't being saved.")
+}
+
 test "--shift opens on that shift's first order" {
   run_as_written()
   number = each("1", "9999")

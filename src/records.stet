@@ -1,4 +1,5 @@
 // The player's records: the best tips and totals, and the shifts that have been won.
+import json { Json }
 import ./routes { Route }
 import ./shift { ShiftNumber }
 import ./tip { Cents }
@@ -10,6 +11,9 @@ pub type Records {
 }
   // No record is ever lost or lowered.
   claim every method { @keeps(old self) }
+
+// The fields have no defaults, so that some other program's JSON isn't taken for records.
+pub Records is Json { is_saved = true }
 
 // These are at least as good as the others, in every way.
 pub spec fn Records.keeps(self, others: Records) -> Bool {
@@ -40,4 +44,12 @@ pub fn Records.note_shift(edit self, number: ShiftNumber, total: Cents, is_won: 
 
   @best_totals[number] = max(@best_total(number) else 0, total)
   if is_won { @won_shifts.add(number) }
+}
+
+pub fn Records.merge(edit self, others: Records) {
+  claim @keeps(others)
+
+  for route, tip in others.best_tips { @best_tips[route] = max(@best_tip(route), tip) }
+  for number, total in others.best_totals { @note_shift(number, total, is_won: false) }
+  @won_shifts.add_all(others.won_shifts)
 }

@@ -1,0 +1,56 @@
+// The file that keeps the records from one game to the next. Several games may share it.
+import file_details
+import io
+import json
+import settings
+import ./records { Records }
+
+// The screen is frozen while the game waits for another to finish saving.
+const longest_wait = 2s
+
+type NothingToSave {}
+
+pub fn default_path() -> Path? {
+  settings.path("HOME/.shaken-soda-records.json") catch _ { none }
+}
+
+// Adds the file's records to these, and these to the file's. Returns whether the file has them all,
+// and could take more.
+pub fn sync(path: Path, edit records: Records) -> Bool {
+  claim records.keeps(old records)
+
+  // A signal to stop mustn't cut this short.
+  as_cleanup(() => {
+    load(path, edit records)
+    check_writable(path)
+    io.update(path, wait: longest_wait, contents => updated(contents, edit records))
+  }) catch e {
+    return e is NothingToSave(_)
+  }
+
+  true
+}
+
+// This comes first, so that the records in a file that can't be written are still shown.
+fn load(path: Path, edit records: Records) {
+  file = file_details.open_regular_file(path) catch io.Error { reason: :missing, .. } { return }
+  records.merge(json.decode_saved<Records>(file.read_all()))
+}
+
+// An update that has nothing to add wouldn't find out that the file is read-only.
+fn check_writable(path: Path) {
+  _ = io.open_to_write(path, create: false) catch io.Error { reason: :missing, .. } { return }
+}
+
+// Returns what the file should hold. Another game may have saved since `load`, but can't now.
+fn updated(contents: [u8]?, edit records: Records) -> List<u8> {
+  if contents is some(bytes) {
+    saved = json.decode_saved<Records>(bytes)
+    records.merge(saved)
+    if records == saved { return copy bytes }
+  } else if records == Records.new() {
+    fail NothingToSave {}
+  }
+
+  json.encode(records).into_bytes()
+}

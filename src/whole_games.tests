@@ -1,0 +1,132 @@
+// These tests run whole games, side by side, on a simulated machine.
+import extra/tui
+import server/scenarios { HostProcess, read_file, set_disk_fault, start_command, wait }
+import ./autopilot { Autopilot }
+import ./delivery { Delivery }
+import ./main
+import ./routes { Route }
+import ./shift { Shift }
+import ./town { Town }
+
+const home_file = "/home/ann/.shaken-soda-records.json"
+
+fn on_machine(files: [(Str, [u8])] = [], scene: fn()) {
+  all_files = files + [("/home/ann/.profile", "".bytes)]
+  scenarios.run(main.main, autostart: false, settings: ["HOME=/home/ann"], files: all_files, scene)
+}
+
+fn open_game(arguments: Str = "") -> HostProcess {
+  game = start_command(arguments, has_terminal: true)
+  wait(1s)
+  game
+}
+
+fn screen(game: HostProcess) -> Text {
+  var pane = tui.Pane.new(80, 24, 0)
+  _ = pane.push(game.terminal_output().bytes)
+  pane.frame(0).text()
+}
+
+fn press(game: HostProcess, keys: Str, then_wait: Duration = 100ms) {
+  game.type_text(keys)
+  wait(then_wait)
+}
+
+// Types a clean run, with each key between two ticks, and stands on the doorstep until it's safe
+// and no more than `seconds` are left. The terminal is tiny meanwhile, since drawing is slow.
+fn run_to_bell(game: HostProcess, take place: Town, seconds: Int = 60) {
+  var trip = Delivery.new(place)
+  game.resize(2, 2)
+  press(game, "d", 12ms)
+  trip.run(:right)
+  pilot = Autopilot { lead: 1 }
+  while not trip.is_on_doorstep() {
+    move = pilot.choose(trip)
+    if move is :jump | :boost {
+      game.type_text(if move is :jump { " " } else { "b" })
+    }
+
+    pilot.play_tick(edit trip)
+    wait(25ms)
+  }
+
+  game.type_text("s")
+  trip.stop()
+  while trip.bottle.gauge() >= 50 or trip.seconds_left() > seconds {
+    _ = trip.tick()
+    wait(25ms)
+  }
+
+  game.resize(80, 24)
+}
+
+test "two games on one file keep each other's records, though both are killed" with scenarios {
+  run_as_written()
+  on_machine(() => {
+    (first, second) = (open_game("--records ours"), open_game("--records ours"))
+    run_to_bell(first, Route.morning.town(), 26)
+    press(first, "\r")
+    run_to_bell(second, Route.morning.town(), 20)
+    press(second, "\r", 2s)
+    expect screen(second).contains("TIP..................................$5.40")
+    press(second, "n")
+    run_to_bell(second, Route.sunset.town(), 16)
+    press(second, "\r")
+    first.signal(:kill)
+    second.signal(:kill)
+
+    third = open_game("--records ours")
+    expect screen(third).contains("Your best tip here is $6.48.")
+    press(third, "n")
+    expect screen(third).contains("Your best tip here is $3.90.")
+    expect not screen(third).contains("being saved") and read_file(home_file) is none
+  })
+}
+
+test "a shift is saved in the home folder, even with Q straight after its last bell"
+    with scenarios {
+  run_as_written()
+  on_machine(() => {
+    game = open_game("--shift 42")
+    for _ in 0..4 {
+      press(game, "dpn", 2s)
+      press(game, "n")
+    }
+
+    run_to_bell(game, Shift.new(42).orders[4].town)
+    expect read_file(home_file) is none
+    game.type_text("\rq")
+    expect game.wait_for_exit(1s) == 0 and read_file(home_file) is not none
+    expect screen(open_game("--shift 42")).contains("Best total...........................$3.06")
+  })
+}
+
+test "a file that holds hello is left alone, and the game plays on" with scenarios {
+  run_as_written()
+  on_machine([("greeting", "hello".bytes)], () => {
+    game = open_game("--records greeting")
+    expect screen(game).contains("Records aren't being saved.")
+    run_to_bell(game, Route.morning.town(), 26)
+    press(game, "\r", 2s)
+    expect screen(game).contains("TIP") and screen(game).contains("Records aren't being saved.")
+    press(game, "r")
+    expect screen(game).contains("Your best tip here is $6.48.")
+    expect screen(game).contains("Records aren't being saved.")
+    game.type_text("q")
+    expect game.wait_for_exit(1s) == 0 and read_file("greeting") == "hello"
+  })
+}
+
+test "a signal doesn't cut a slow save short" with scenarios {
+  run_as_written()
+  on_machine(() => {
+    game = open_game()
+    run_to_bell(game, Route.morning.town(), 26)
+    set_disk_fault(:slow(100ms))
+    press(game, "\r", 50ms)
+    game.signal(:term)
+    expect game.wait_for_exit(5s) is not none
+    set_disk_fault(:ok)
+    expect screen(open_game()).contains("Your best tip here is $6.48.")
+  })
+}
