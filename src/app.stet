@@ -50,12 +50,23 @@ pub fn App.new(take job: Job = :practice(:morning)) -> App {
 pub fn App.take_order(edit self, take job: Job) {
   // Every try gets a full bottle and a full minute, which hasn't started yet.
   claim @trip.bottle.sips == 24 and @trip.ticks_left == 60 * 40 and @mode is :briefing
+  claim @job == job and @trip.receipt() is none
+  claim identical(@records, old @records) and @is_save_due == old @is_save_due
 
   self = App { ..App.new(job), records: @records, is_save_due: @is_save_due, is_saving: @is_saving }
 }
 
 // A shift's order gets one try, so there it's the whole shift that starts again.
 pub fn App.restart(edit self) {
+  claim identical(@records, old @records)
+  claim if old @job is :shift(was) {
+    if (old self).is_racing() {
+      identical(self, old self)
+    } else {
+      @job is :shift(now) and now.orders == was.orders and now.receipts(@trip.receipt()).is_empty()
+    }
+  }
+
   match @job {
     :practice(route) => @take_order(:practice(route))
     :shift(shift) => if not @is_racing() { @take_order(:shift(shift.restarted())) }
@@ -63,6 +74,20 @@ pub fn App.restart(edit self) {
 }
 
 pub fn App.move_on(edit self) {
+  // No receipt is dropped or counted twice, and no order is skipped or gets a second try.
+  claim if old @job is :shift(was) and old @mode is not :summary {
+    @job is :shift(now)
+      and now.orders == was.orders
+      and if (old @trip).is_over() {
+        now.receipts(@trip.receipt()) == was.receipts((old @trip).receipt())
+      } else {
+        now.earlier == was.earlier and @trip.ticks_left == old @trip.ticks_left
+      }
+  }
+
+  claim @records.keeps(old @records)
+  claim if @trip.is_over() and not (old @trip).is_over() { @has_noted_result() }
+
   // N is next to B, so it mustn't throw a trip away.
   if @is_racing() { return }
 
@@ -91,12 +116,39 @@ fn App.give_up(edit self) {
 }
 
 pub fn App.ring_bell(edit self) {
+  claim @job == old @job and @records.keeps(old @records) and @has_noted_result()
+
   @trip.ring_bell()
   @note_result()
 }
 
+// If the trip is over and counts for a record, the records have it, and are about to be saved.
+spec fn App.has_noted_result(self) -> Bool {
+  receipt = @trip.receipt() else return true
+  match @job {
+    :practice(route) => @is_save_due and @records.best_tip(route) >= receipt.tip
+    :shift(shift) if shift.earlier.size == 4 => {
+      total = shift.earlier.sum(each => each.tip) + receipt.tip
+      @is_save_due
+        and @records.best_total(shift.number) is some(best)
+        and best >= total
+        and (total * 10 + 9 < 9 * shift.orders.sum(order => order.par)
+          or @records.has_won(shift.number))
+    }
+    :shift(_) => true
+  }
+}
+
 // Everything that can end a trip calls this, so a record doesn't wait for the receipt.
 pub fn App.note_result(edit self) {
+  claim @has_noted_result() and @records.keeps(old @records)
+
+  // A shift's tips never count as practice, and one that hasn't ended records nothing.
+  claim if @job is :shift(shift) {
+    (every route: Route { @records.best_tip(route) == (old @records).best_tip(route) })
+      and ((shift.earlier.size == 4 and @trip.is_over()) or identical(@records, old @records))
+  }
+
   receipt = @trip.receipt() else return
   match @job {
     :practice(route) => @records.note_tip(route, receipt.tip)
@@ -122,6 +174,8 @@ pub fn App.is_moving(self) -> Bool {
 
 pub fn App.tick(edit self) {
   claim @trip.ticks_left == old @trip.ticks_left - if (old @trip).is_over() { 0 } else { 1 }
+  claim @job == old @job and @records.keeps(old @records)
+  claim if not (old @trip).is_over() { @has_noted_result() }
 
   @splashes.tick()
   if @trip.is_over() { return @play_ending() }

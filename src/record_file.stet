@@ -18,6 +18,7 @@ pub fn default_path() -> Path? {
 // and could take more.
 pub fn sync(path: Path, edit records: Records) -> Bool {
   claim records.keeps(old records)
+  claim never uses files except [files.read, io.open_to_write, io.update]
 
   // A signal to stop mustn't cut this short.
   as_cleanup(() => {
@@ -44,6 +45,16 @@ fn check_writable(path: Path) {
 
 // Returns what the file should hold. Another game may have saved since `load`, but can't now.
 fn updated(contents: [u8]?, edit records: Records) -> List<u8> {
+  claim records.keeps(old records)
+
+  // The file gets the game's records, which by then include all that any game had saved in it.
+  claim if succeeds { json.spells(result, records) or contents == result }
+  claim every saved: Records {
+    if succeeds and contents is some(bytes) and json.spells(bytes, saved) {
+      records.keeps(saved) and (json.spells(result, records) or saved.keeps(records))
+    }
+  }
+
   if contents is some(bytes) {
     saved = json.decode_saved<Records>(bytes)
     records.merge(saved)

@@ -30,6 +30,7 @@ pub fn Records.new() -> Records {
 
 pub fn Records.best_tip(self, route: Route) -> Cents { @best_tips.get(route) else 0 }
 pub fn Records.best_total(self, number: ShiftNumber) -> Cents? { @best_totals.get(number) }
+pub spec fn Records.has_won(self, number: ShiftNumber) -> Bool { @won_shifts.has(number) }
 pub fn Records.shifts_won(self) -> Size { @won_shifts.size }
 
 pub fn Records.note_tip(edit self, route: Route, tip: Cents) {

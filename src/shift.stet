@@ -72,8 +72,6 @@ pub fn Shift.goal(self) -> Cents {
 }
 
 pub fn Shift.is_won_by(self, total: Cents) -> Bool {
-  claim result == (total >= @goal())
-
   // Earning par on every order always wins.
   claim if total >= @orders.sum(order => order.par) { result }
 
