@@ -38,3 +38,7 @@ const addresses: List<Text> = [
   "The Old Clock Tower",
   "Weathervane Walk",
 ]
+
+test "any customer and address fit on one line of a card" {
+  expect "{each(customers)}, {each(addresses)}.".size <= 42
+}

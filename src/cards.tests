@@ -126,3 +126,22 @@ test "the order card gives the numbers that the game plays by" {
   expect lines.has("B loosens the cap: 3 sips for a boost")
   expect lines.has("At 50 psi or more, it erupts at the door.")
 }
+
+test "with every line that it can have, each of a shift's cards fits 80 by 24" {
+  var shift = Shift.new(9999), trip = Delivery.new(next_door)
+  pace(edit trip, 35)
+  trip.ring_bell()
+  for _ in 0..4 {
+    shift = shift.after(trip.receipt() else panic("it didn't ring"))
+  }
+
+  var state = App { job: :shift(shift), trip, ending_ticks_left: 0, is_saving: false }
+  state.note_result()
+  state.mode = each(:playing, :summary, :briefing)
+  if state.mode is :briefing { state.restart() }
+
+  (title, lines) = words(state) else panic("there's no card")
+  expect lines.all(line => line.size <= 42)
+  expect card(state)
+    == [title] + lines.filter(line => not line.is_empty()) + ["Records aren't being saved."]
+}

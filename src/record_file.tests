@@ -62,6 +62,20 @@ test "a file that can't be read, or is in a missing folder, is reported before t
   expect not sync("records", edit records) and not sync("nowhere/records", edit records)
 }
 
+test "a read-only file or folder is reported before there's a record, and its records still show" {
+  Fs.files["saves/records"] = copy sample.bytes
+  if each(true, false) {
+    file_details.chmod("saves/records", 0o444)
+  } else {
+    file_details.chmod("saves", 0o555)
+  }
+
+  var records = Records.new()
+  expect not sync("saves/records", edit records) and records.best_tip(:morning) == 648
+  records.note_tip(:morning, 700)
+  expect not sync("saves/records", edit records) and Fs.files["saves/records"] == sample.bytes
+}
+
 test "a full disk leaves the file as it was, and what couldn't be saved goes in the next time" {
   Fs.files["records"] = copy sample.bytes
   Fs.free_bytes = 0

@@ -4,6 +4,7 @@ import extra/tui { Color }
 import ./autopilot { Autopilot }
 import ./routes { Route }
 import ./screenshot { Screenshot }
+import ./shift { Shift }
 
 const trouser_blue: Color = :numbered(27)
 const orange: Color = :numbered(208)
@@ -15,8 +16,12 @@ const black: Color = :numbered(16)
 type Sight { shot: Screenshot, zoom: Int, x: Int, y: Int }
 
 fn look(route: Route, trip: Delivery, zoom: Int = 1) -> Sight {
+  look_at(App { job: :practice(route), trip }, zoom)
+}
+
+fn look_at(state: App, zoom: Int = 1) -> Sight {
   var frame = Frame.new((80 * zoom, 21 * zoom))
-  draw(edit frame, App { job: :practice(route), trip })
+  draw(edit frame, state)
   shot = Screenshot(frame)
   (x, hip) = shot.find_pixel(trouser_blue) else panic("the courier is out of sight")
   Sight { shot, zoom, x, y: hip + 2 * zoom }
@@ -144,5 +149,19 @@ test "the roofs and chimneys are drawn just where the courier can stand" {
     // An alley has nothing in it but the trash.
     solid = place.height_at(column)
     expect if solid == 0 { height <= art.trash_heap.size } else { height == solid }
+  }
+}
+
+test "a shift's order is drawn at its own time of day, with a green sign just at each boost" {
+  shift = Shift.new(42)
+  order = shift.orders[each(0..5)]
+  var state = App.new(:shift(Shift.of(42, List.filled(5, order))))
+  buildings = order.town.buildings
+  for index in 1..buildings.size {
+    play_until(edit state.trip, buildings[index - 1].right - 1)
+    (sight, boost) = (look_at(state), buildings[index].boost)
+    expect sight.sign() == boost.map(reading => (" BOOST {reading} psi ", green))
+    expect (sight.roof(0) == orange) == (boost is not none)
+    expect sight.roof(-10) == :numbered(art.palette(order.booking.time_of_day).roof)
   }
 }

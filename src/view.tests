@@ -512,3 +512,49 @@ test "a shift that's lost has a best total, and isn't counted as won" {
   game.next_order()
   expect game.receipt(["Best total", "Shifts won"]) == ["$12.00", "0"]
 }
+
+test "the advice for an empty bottle and for the doorstep fits, and names the keys" {
+  var game = Game()
+  game.run_to_door()
+  expect game.bottom_line()
+    == "Stand still until it's under 50 psi, or ring with Enter and duck.   ↓ stop"
+
+  for _ in 0..8 {
+    game.press("b")
+    game.skip(80)
+  }
+
+  game.press("a")
+  game.skip(30)
+  expect game.bottom_line()
+    == "The bottle is empty, so no more boosts.  ←→ run  ↓ stop  Space jump  P pause"
+}
+
+// Each step is a choice of keys, and a number of ticks to let pass.
+type ShiftSteps = List<(u8, u8)> where it.size <= 40
+
+test "whatever keys are pressed, a shift's total is the tips of its trips" (steps: ShiftSteps) {
+  var game = Game.on_shift(shift_next_door())
+  var tips = List<Int>(), was_over = false, best: Int? = none
+  keys = ["d", "\r", "n", "d", "\r", "n", "p", "b", "\r", "n", "s", "r"]
+  for (choice, ticks) in steps {
+    key = keys[choice % keys.size]
+    if key == "r" and not game.app.is_racing() { tips.clear() }
+    game.press(key)
+    if game.app.job is :practice(_) { break }
+    if game.app.is_moving() { game.skip(Int(ticks) + 60) }
+
+    if game.app.trip.receipt() is some(receipt) and not was_over { tips.push(receipt.tip) }
+    was_over = game.app.trip.is_over()
+    if tips.size == 5 { best = max(best else 0, tips.sum()) }
+    expect game.app.records.best_total(9) == best
+
+    total = dollars(tips.sum())
+    match game.app.mode {
+      :briefing => expect game.receipt(["Total so far"]) == [total]
+      :summary => expect tips.size == 5 and game.screen().contains("{total}  $25.11")
+      :playing if was_over => expect game.receipt(["Shift total"]) == [total]
+      :playing | :paused => {}
+    }
+  }
+}

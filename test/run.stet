@@ -1,5 +1,5 @@
 // Types into the built program, PROGRAM, on a terminal of its own, and checks what it draws.
-// The courier boosts, runs on into the first alley, and starts again.
+// The courier boosts, runs on into the first alley, and starts again. Then it takes a shift.
 import exec
 import net
 import settings
@@ -21,6 +21,8 @@ fn main() {
     output: :terminal,
     rows: 24,
     columns: 80,
+    // This keeps it away from the records of whoever runs the test.
+    settings: [exec.EnvVar { name: "HOME", value: "." }],
     input_permit: exec.any_input(),
   }
 
@@ -33,6 +35,10 @@ fn main() {
   wait_for(terminal, edit screen, "CRASH!")
   terminal.add("r".bytes)
   wait_for(terminal, edit screen, "24 sips")
+  terminal.add("t".bytes)
+  wait_for(terminal, edit screen, "Order 1 of 5")
+  terminal.add("dpn".bytes)
+  wait_for(terminal, edit screen, "YOU GAVE UP")
   terminal.add("q".bytes)
 
   // Read to the end, since it can't end while the terminal's buffer is full.
