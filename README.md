@@ -2,12 +2,14 @@
 
 A game for the terminal. Carry 24 sips of soda over the rooftops in one minute. Running and hard
 landings build pressure, and standing still lets it settle. Loosen the cap to blast across a gap, at
-the cost of some of the customer's drink. There are three orders, each harder than the last.
+the cost of some of the customer's drink. The game opens on three practice orders, each harder than
+the last. After those, work a shift.
 
     stet build
-    tmp/main
+    tmp/main [--shift N] [--records FILE]
 
-It looks best with 256 colors, at 80 by 24 or larger.
+It looks best with 256 colors, at 80 by 24 or larger. It has two limits: signs need color to turn
+green, and a slow terminal slows the clock.
 
 | Key | What it does |
 |-|-|
@@ -18,6 +20,7 @@ It looks best with 256 colors, at 80 by 24 or larger.
 | Enter | Ring the bell, on the doorstep |
 | P, R, Q | Pause, restart, quit |
 | N | Take the next order. To give up a trip for it, pause first |
+| T | Take a shift that's picked by chance, unless the clock is running |
 
 A BOOST sign gives a reading that will get you across, if you run and press B with a foot on the
 orange strip. It turns from yellow to green once the gauge reads that much. Far more can carry you
@@ -27,11 +30,30 @@ Each sip that you deliver earns 10 cents, plus a cent for each second left. If t
 psi or more when the bottle is opened, it erupts: that many percent of the soda is lost, and the tip
 is halved. So at the door, it can pay to wait.
 
+## Shifts
+A shift has five orders, with one BOOST sign on the first and five on the last. Shifts are numbered
+1 to 9999, and a number always gives the same routes, so friends can compare totals. `--shift N`
+opens on one.
+
+Each order has a par, which is the tip for a clean run: one that never stops before the doorstep,
+finds every sign green, boosts just at the signs, never falls, and rings as soon as it's safe. The
+goal is nine tenths of the five pars, rounded down to a cent, and a total that reaches it wins.
+
+You get one try at each order. N on a receipt moves on, and N from a pause gives the order up, which
+drops the bottle. R starts the whole shift again, unless the clock is running. From the summary, N
+returns to practice.
+
+## Records
+The game keeps the best tip for each practice order, the best total for each shift, and which shifts
+you've won. They're saved as each trip ends, in `~/.shaken-soda-records.json`, or in the file that
+`--records` names. Several games can share it. If it can't be read, understood or written, it's left
+alone, and the cards say that records aren't being saved.
+
 ## What's proved
 These hold for the game's state. No proof covers the keys or the screen.
 
 - **Soda.** Sips in the bottle plus sips sprayed is always 24, and so is delivered plus sprayed at
-  the end. Only a boost, an eruption or running out of time costs any.
+  the end. Only a boost, an eruption, giving up or running out of time costs any.
 - **A boost's push** depends only on the gauge's reading, and a higher reading pushes harder. All of
   it is added to the courier's speed, forward and up, and from a roof it's on top of a plain jump.
   An empty bottle gives none, and nor does any other control. A jump can't be repeated in the air.
@@ -51,24 +73,38 @@ These hold for the game's state. No proof covers the keys or the screen.
   lowers it, and it can't change once the trip is over.
 - **The minute.** A trip starts with 2,400 ticks, at 40 a second. Each tick takes off one, and
   running, stopping, jumping, boosting and ringing leave the clock alone. The trip ends when none
-  are left, or earlier by the bell on the doorstep. That the ticks keep real time, and stop for a
-  pause, is only tested.
+  are left, or earlier by the bell on the doorstep, or by giving up, which always drops the bottle.
+  That the ticks keep real time, and stop for a pause, is only tested.
 - **The roofs.** The courier stays between the shop and the door, and is never inside a building or
   standing on air. That the roofs' heights match each route's plan is only tested.
+- **A shift's total** is the sum of its receipts' tips. Moving on never drops a receipt or counts one
+  twice, and a restart clears them all. The goal follows the rule above, and par on every order wins.
+- **Records.** Ending a trip or merging in the file's records never loses or lowers one. A practice
+  tip, or a fifth order's total and win, is noted as its trip ends. A shift's tips never count as
+  practice, and its first four orders record nothing. What's handed over to be saved has all of the
+  game's records, and all that any game had saved in the file. That it gets to the disk, and
+  survives a kill, is only tested.
 
 ## What's only tested
 - The height and length of jumps, the grace for an early or late one, and which roof a fall leads
   back to.
 - That every route can be delivered without an eruption.
+- All 9,999 shifts, by test/every_shift.stet: that no two routes are the same, that each has its
+  number of signs, and that a clean run earns its par in 30 to 50 seconds. For each shape of alley,
+  it tries the jumps and boosts where there's least room. Earning par by real keys is tested on
+  shift 42.
 - The BOOST signs, as read from the picture: their readings, their colors and their orange strips,
   and that a boost with either foot on a strip gets across at the lowest reading that's green.
 - That the roofs are drawn where they are, and that the meters and the receipt show the true gauge,
   soda, time and tip.
-- The keys, the pause and the best tips.
+- The keys, the pause, the cards and the summary, and that a shift which is lost isn't counted as won.
+- The records file: two games at once, kills, power cuts, a failing disk and a damaged file.
 
 ## What's checked at run time
-That a town has room for the courier short of the door, as each trip starts; that there's a roof to
-climb back to after a fall; and any index or arithmetic that the compiler couldn't prove safe.
+That a clean run of a shift's route earns its par in 30 to 50 seconds, as the route is drawn. One
+that fails is drawn again. That a town has room for the courier short of the door, as each trip
+starts; that there's a roof to climb back to after a fall; and any index or arithmetic that the
+compiler couldn't prove safe.
 
 ## The code
 | In src/ | What it has |
@@ -76,6 +112,9 @@ climb back to after a fall; and any index or arithmetic that the compiler couldn
 | bottle, tip | The soda, the pressure and the pay |
 | town, routes, courier | The roofs, and moving over them |
 | delivery | One trip, which ties those to the clock |
-| app, splashes | The current order, the best tips and the flying drops |
+| shift, bookings | Five orders, their customers, the total and the goal |
+| planner, alleys, clean_run | Drawing a shift's routes, and their pars |
+| records, record_file | The best tips and totals, and saving them |
+| app, splashes | The current order and the flying drops |
 | view, dashboard, cards | The keys, and the text on the screen |
 | scene, art, picture | The pixels |
