@@ -42,15 +42,14 @@ None.
 - A jump counts up to a tenth of a second after the edge of a roof or before a landing.
 
 ### Shifts
-- A shift's routes, customers, pars and goal come from its number alone, and no two shifts are the
-  same. Friends compare totals and records are kept by number, so they mustn't change.
-- Order 1 has one BOOST sign, order 2 has two, and so on. An alley has a sign just when no plain
-  jump can cross it, even a late one with an empty bottle. Any other alley is cleared by a running
-  jump with either foot on the roof's last six columns.
-- Par is the tip of a clean run, which takes 30 to 50 seconds. That includes standing on the
-  doorstep until the gauge is out of the red.
-- Each order gets one try. Giving it up drops the bottle, even on the doorstep. It still counts as
-  one of the five, so giving up the fifth ends the shift, which may yet be won.
+- No two shifts are the same. Friends compare totals and records are kept by number, so a number's
+  routes, customers and pars mustn't change from one version to the next.
+- An alley has a sign just when no plain jump can cross it, even a late one with an empty bottle.
+  Any other alley is cleared by a running jump with either foot on the roof's last six columns.
+- A clean run takes 30 to 50 seconds, which includes standing on the doorstep until the gauge is out
+  of the red. It earns par whether its take-offs are all at the last column or all up to four early.
+- Giving up an order drops the bottle, even on the doorstep. It still counts as one of the five, so
+  giving up the fifth ends the shift, which may yet be won.
 - N does nothing between the end of a shift's trip and its receipt, so no receipt is skipped.
 - R and T act at once, even from a pause, and the shift that's left records nothing.
 

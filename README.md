@@ -77,8 +77,9 @@ These hold for the game's state. No proof covers the keys or the screen.
   That the ticks keep real time, and stop for a pause, is only tested.
 - **The roofs.** The courier stays between the shop and the door, and is never inside a building or
   standing on air. That the roofs' heights match each route's plan is only tested.
-- **A shift's total** is the sum of its receipts' tips. Moving on never drops a receipt or counts one
-  twice, and a restart clears them all. The goal follows the rule above, and par on every order wins.
+- **A shift's total** is the sum of its receipts' tips. Moving on never drops a receipt or counts
+  one twice, and a restart clears them all. The goal follows the rule above, and par on every order
+  wins.
 - **Records.** Ending a trip or merging in the file's records never loses or lowers one. A practice
   tip, or a fifth order's total and win, is noted as its trip ends. A shift's tips never count as
   practice, and its first four orders record nothing. What's handed over to be saved has all of the
@@ -97,7 +98,8 @@ These hold for the game's state. No proof covers the keys or the screen.
   and that a boost with either foot on a strip gets across at the lowest reading that's green.
 - That the roofs are drawn where they are, and that the meters and the receipt show the true gauge,
   soda, time and tip.
-- The keys, the pause, the cards and the summary, and that a shift which is lost isn't counted as won.
+- The keys, the pause, the cards and the summary, and that a shift which is lost isn't counted as
+  won.
 - The records file: two games at once, kills, power cuts, a failing disk and a damaged file.
 
 ## What's checked at run time
