@@ -536,6 +536,14 @@ type ShiftSteps = List<(u8, u8)> where it.size <= 40
 test "whatever keys are pressed, a shift's total is the tips of its trips" (steps: ShiftSteps) {
   var game = Game.on_shift(shift_next_door())
   var tips = List<Int>(), was_over = false, best: Int? = none
+
+  // Keys by chance seldom get through five orders, so some runs begin at the last.
+  for _ in 0..each(0, 4) {
+    game.ring_with(sips: 24, psi: 0, seconds: 50)
+    game.next_order()
+    tips.push(24 * 60)
+  }
+
   keys = ["d", "\r", "n", "d", "\r", "n", "p", "b", "\r", "n", "s", "r"]
   for (choice, ticks) in steps {
     key = keys[choice % keys.size]
