@@ -1,7 +1,11 @@
 # Notes
 
 ## Open questions about the spec
-None.
+- **Should an eruption ever pay more than a safe delivery?** A flat $1.00 for the show would break
+  rule 6: with 20 seconds left, 3 sips earn $0.90 if they don't erupt. So the rule is kept, and the
+  customer makes the tip up only as far as the same bottle would have earned without erupting.
+  That's under $1.00 just for 3 sips with up to 23 seconds left, 6 sips with up to 6, and 9 sips
+  with up to 1. To pay the whole dollar there too, rule 6 needs an exception.
 
 ## Rules that must always hold
 1. Every sip is accounted for: what I deliver plus what I spray is what I started with.
@@ -15,6 +19,8 @@ None.
 8. Every shift can be won: on each of its routes, the keys can really earn par.
 9. A shift's total is exactly the tips of its five receipts, each counted once.
 10. A saved record is never lost or lowered, even if the game is killed.
+11. The lines on a receipt add up to its tip.
+12. Only a bottle that erupts at the door earns anything for the show.
 
 ## Other rules
 - The clock starts when the player sets off with →, D, Space or Enter. It counts the game's 40 ticks
@@ -34,6 +40,8 @@ None.
   roof, but with more, a courier who keeps running can fly into the alley after it.
 - An empty bottle has no pressure, so it can't erupt. It earns no tip.
 - An eruption's loss is rounded up to a whole sip, and the halved tip down to a cent.
+- Rule 6 compares trips that are otherwise the same. The seconds spent waiting for the gauge still
+  cost their cents, so with just a few sips, ringing at once for the show can pay more than waiting.
 - A hard landing adds at least 1 psi, and more the faster it is.
 - A fall into an alley is a hard landing, however low the roof. After 1.5 seconds the courier is
   back at the start of the roof before that alley, standing still. No soda is lost.
