@@ -30,6 +30,11 @@ Each sip that you deliver earns 10 cents, plus a cent for each second left. If t
 psi or more when the bottle is opened, it erupts: that many percent of the soda is lost, and the tip
 is halved. So at the door, it can pay to wait.
 
+If the halved tip is under $1.00, the soaked customer makes it up to $1.00 "for the show", even with
+no soda left to drink. But an eruption never beats a safe delivery: if the same bottle would have
+earned less than $1.00 without erupting, the tip is made up to just that. What's added is part of
+the tip, in shifts and records too. A dropped bottle hasn't erupted, and earns nothing.
+
 ## Shifts
 A shift has five orders, with one BOOST sign on the first and five on the last. Shifts are numbered
 1 to 9999, and a number always gives the same routes, so friends can compare totals. `--shift N`

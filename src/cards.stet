@@ -133,6 +133,10 @@ fn receipt_lines(state: App, receipt: Receipt) -> List<Text> {
   }
 
   if serving.has_erupted { lines.push(entry("Soaked customer", "half the tip")) }
+  if receipt.for_the_show > 0 {
+    lines.push(entry("For the show", dollars(receipt.for_the_show)))
+  }
+
   lines.extend(["", entry("TIP", dollars(receipt.tip))])
   match state.job {
     :practice(route) => lines.push(entry("Best here", dollars(state.records.best_tip(route))))

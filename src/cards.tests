@@ -1,4 +1,4 @@
-import ./delivery { Delivery }
+import ./delivery { Delivery, on_doorstep_with, served_with }
 import ./town { Plan, Town }
 
 // The trip starts on the doorstep, so the bell can be rung at any time.
@@ -23,6 +23,11 @@ fn cents_on(lines: [Text], name: Str) -> Int? {
   (whole, some(cents)) = (try line.cut('$').1).cut('.') else return none
   if cents.size != 2 { return none }
   (try whole.to_int()) * 100 + try cents.to_int()
+}
+
+fn sips_on(lines: [Text], name: Str) -> Int? {
+  line = try lines.first_where(each => each.starts_with("{name}."))
+  (try line.cut_last('.').1).cut(' ').0.to_int()
 }
 
 fn wait(edit trip: Delivery, ticks: Int) {
@@ -91,6 +96,35 @@ test "the receipt for an eruption" {
   ]
 }
 
+test "the receipt for an eruption that's made up to a dollar" {
+  expect receipt_card(served_with(sips: 9, psi: 58, seconds: 20)) == [
+    "KA-FOOSH! IT ERUPTED.",
+    "Mrs. Okafor:",
+    "\"It's in my EARS!\"",
+    "Delivered...........................3 sips",
+    "Sprayed............................21 sips",
+    "Opened at...........................58 psi",
+    "With 20 s left, a sip earns..........$0.30",
+    "Soaked customer...............half the tip",
+    "For the show.........................$0.55",
+    "TIP..................................$1.00",
+    "Best here............................$1.00",
+  ]
+}
+
+test "a receipt's lines add up to its tip, and it has one for the show only if that adds anything" {
+  (sips, psi) = (3 * each(0..=8), each(49, 50, 55, 80, 100))
+  for seconds in 0..=60 {
+    lines = receipt_card(served_with(sips, psi, seconds))
+    delivered = sips_on(lines, "Delivered") else panic("there are no sips")
+    rate = cents_on(lines, "With {seconds} s left, a sip earns") else panic("there's no rate")
+    divisor = if lines.has("Soaked customer...............half the tip") { 2 } else { 1 }
+    added = cents_on(lines, "For the show")
+    expect added != 0
+    expect cents_on(lines, "TIP") == delivered * rate / divisor + (added else 0)
+  }
+}
+
 test "eight boosts empty the bottle, a ninth does nothing, and the receipt shows no tip" {
   var trip = Delivery.new(next_door)
   pace(edit trip, 30)
@@ -120,6 +154,26 @@ test "the receipt for a dropped bottle" {
   ]
 }
 
+test "a bottle that's dropped in the red earns nothing for the show" {
+  var trip = on_doorstep_with(sips: 21, psi: 60, ticks_left: 40)
+  if each(true, false) {
+    trip.give_up()
+  } else {
+    trip.run(:left)
+    wait(edit trip, 39)
+    expect trip.bottle.gauge() >= 60 and not trip.is_on_doorstep()
+    wait(edit trip, 1)
+  }
+
+  var state = App { job: :shift(Shift.new(7)), trip, mode: :playing, ending_ticks_left: 0 }
+  if each(true, false) { state.job = :practice(:morning) }
+  expect card(state)[3..6] == [
+    "Delivered...........................0 sips",
+    "Sprayed............................24 sips",
+    "TIP..................................$0.00",
+  ]
+}
+
 test "the order card gives the numbers that the game plays by" {
   lines = card(App.new())
   expect lines.has("Order 1 of 3: 24 sips, in one minute, to")
@@ -129,8 +183,10 @@ test "the order card gives the numbers that the game plays by" {
 
 test "with every line that it can have, each of a shift's cards fits 80 by 24" {
   var shift = Shift.new(9999), trip = Delivery.new(next_door)
-  pace(edit trip, 35)
+  has_show = each(false, true)
+  pace(edit trip, if has_show { 50 } else { 35 })
   trip.ring_bell()
+  expect receipt_card(trip).any(line => line.starts_with("For the show")) == has_show
   for _ in 0..4 {
     shift = shift.after(trip.receipt() else panic("it didn't ring"))
   }

@@ -69,7 +69,8 @@ pub type Delivery {
     if (old self).is_over() { identical(@receipt(), (old self).receipt()) }
   }
 
-pub data Receipt { serving: Serving, tip: Cents }
+// `tip` includes what was added for the show.
+pub data Receipt { serving: Serving, for_the_show: Cents, tip: Cents }
 
 // The start of the trip and the top of each fire escape have to be short of the customer's door.
 fn has_room_to_stand(town: Town) -> Bool {
@@ -180,8 +181,20 @@ pub fn Delivery.receipt(self) -> Receipt? {
       and receipt.serving.delivered <= @bottle.sips
       and (receipt.serving.delivered == @bottle.sips) == not receipt.serving.has_erupted
       and receipt.serving.has_erupted == is_in_the_red(@bottle.gauge())
-      and receipt.tip
+      and receipt.tip - receipt.for_the_show
         == tip.tip(receipt.serving.delivered, @seconds_left(), receipt.serving.has_erupted)
+  }
+
+  // Only an eruption earns anything for the show, and a dropped bottle earns nothing at all.
+  claim if result is some(receipt) and not receipt.serving.has_erupted { receipt.for_the_show == 0 }
+  claim if result is some(receipt) and @stage is :dropped { receipt.tip == 0 }
+
+  // An eruption pays at least a dollar, unless the bottle would have earned less without one. Then
+  // it pays just that. Nothing is added past a dollar.
+  claim if result is some(receipt) and receipt.serving.has_erupted {
+    unspoiled = @bottle.sips * (10 + @seconds_left())
+    (if unspoiled >= 100 { 100 <= receipt.tip <= unspoiled } else { receipt.tip == unspoiled })
+      and (receipt.for_the_show == 0 or receipt.tip <= 100)
   }
 
   claim if result is some(receipt) and receipt.serving.has_erupted {
@@ -191,10 +204,17 @@ pub fn Delivery.receipt(self) -> Receipt? {
   if not @is_over() { return none }
 
   serving = @bottle.open()
-  Receipt { serving, tip: tip.tip(serving.delivered, @seconds_left(), serving.has_erupted) }
+  earned = tip.tip(serving.delivered, @seconds_left(), serving.has_erupted)
+  for_the_show = if serving.has_erupted {
+    tip.for_the_show(earned, @bottle.sips, @seconds_left())
+  } else {
+    0
+  }
+
+  Receipt { serving, for_the_show, tip: earned + for_the_show }
 }
 
-// This counts the soda that an eruption takes, as well as the halved tip.
+// This counts the soda that an eruption takes, the halved tip and what's added for the show.
 pub proof fn a_better_trip_never_pays_less(better: Delivery, worse: Delivery) {
   require better.ticks_left >= worse.ticks_left
   require better.bottle.sips >= worse.bottle.sips

@@ -21,7 +21,7 @@ fn after_running(place: Town, ticks: Int) -> Delivery {
 fn at_the_door() -> Delivery { after_running(step_down, 146) }
 
 fn Delivery.outcome(self) -> (Int, Int, Bool, Int) {
-  Receipt { serving, tip: cents } = @receipt() else panic("the trip isn't over")
+  Receipt { serving, tip: cents, .. } = @receipt() else panic("the trip isn't over")
   (serving.delivered, serving.sprayed, serving.has_erupted, cents)
 }
 
@@ -131,6 +131,55 @@ test "it's too late to give up once the bell has rung" {
   trip.ring_bell()
   trip.give_up()
   expect trip.outcome() == (24, 0, false, 24 * (10 + 57))
+}
+
+// The courier stands on the doorstep, and below 100 psi the reading lasts for one more tick.
+pub fn on_doorstep_with(sips: Int, psi: Int, ticks_left: Ticks) -> Delivery {
+  var trip = at_the_door()
+  trip.stop()
+  while trip.bottle.sips > sips {
+    trip.bottle.shake(10 * gas_per_psi)
+    _ = trip.bottle.blast()
+  }
+
+  trip.bottle.settle(max_psi * gas_per_psi)
+  trip.bottle.shake(psi * gas_per_psi + settling_per_tick)
+  trip.ticks_left = ticks_left
+  trip
+}
+
+// With no seconds left, it's the end of the minute that opens the bottle.
+pub fn served_with(sips: Int, psi: Int, seconds: Int) -> Delivery {
+  var trip = on_doorstep_with(sips, psi, ticks_left: max(seconds * 40, 1))
+  if seconds == 0 { trip.wait(1) } else { trip.ring_bell() }
+  trip
+}
+
+// Returns the sips delivered and sprayed, the cents for the show, and the tip.
+fn paid(sips: Int, psi: Int, seconds: Int) -> (Int, Int, Int, Int) {
+  receipt = served_with(sips, psi, seconds).receipt() else panic("the trip isn't over")
+  (receipt.serving.delivered, receipt.serving.sprayed, receipt.for_the_show, receipt.tip)
+}
+
+test paid {
+  9, 58, 20   => (3, 21, 55, 100)
+  18, 55, 20  => (8, 16, 0, 120)
+  18, 55, 15  => (8, 16, 0, 100)
+  18, 55, 14  => (8, 16, 4, 100)
+  18, 100, 20 => (0, 24, 100, 100)
+  21, 60, 0   => (8, 16, 60, 100)
+  12, 49, 15  => (12, 12, 0, 300)
+  0, 0, 15    => (0, 24, 0, 0)
+}
+
+test "the show pays no more than the same bottle would have earned without erupting" {
+  expect paid(3, 49, 20) == (3, 21, 0, 90)
+  expect paid(3, 50, 20) == (1, 23, 75, 90)
+  expect paid(3, 99, 0) == (0, 24, 30, 30)
+
+  // For each bottle, this is the last second that earns under a dollar.
+  (sips, seconds, cents) = each((3, 23, 99), (6, 6, 96), (9, 1, 99))
+  expect paid(sips, 60, seconds).3 == cents and paid(sips, 60, seconds + 1).3 == 100
 }
 
 type Action = run(Direction) | stop | jump | boost | ring | wait(u8)

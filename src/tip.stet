@@ -3,6 +3,7 @@ import ./bottle { Sips }
 
 pub const time_limit_seconds = 60
 const base_cents_per_sip = 10
+const soaked_minimum_cents = 100
 
 pub type Seconds = Int where 0 <= it <= time_limit_seconds
 pub type Cents = Size
@@ -14,6 +15,7 @@ pub fn cents_per_sip(seconds_left: Seconds) -> Cents {
   base_cents_per_sip + seconds_left
 }
 
+// This is for the soda that's delivered. A soaked customer may add to it, for the show.
 pub fn tip(sips: Sips, seconds_left: Seconds, has_erupted: Bool) -> Cents {
   claim result == sips * (10 + seconds_left) / if has_erupted { 2 } else { 1 }
 
@@ -38,6 +40,13 @@ pub proof fn doing_better_never_pays_less(sips: Sips, seconds: Seconds, has_erup
   }
 
   claim tip(sips, seconds, false) >= tip(sips, seconds, true)
+}
+
+// What a soaked customer adds to make the halved tip up to a dollar. It never goes past what the
+// sips that were brought would have earned without erupting, or it would pay to shake the bottle.
+pub fn for_the_show(halved: Cents, brought: Sips, seconds_left: Seconds) -> Cents {
+  owed = min(soaked_minimum_cents, tip(brought, seconds_left, has_erupted: false))
+  max(owed - halved, 0)
 }
 
 pub fn dollars(cents: Cents) -> Text { "${cents / 100}.{(cents % 100).zero_pad(2)}" }
