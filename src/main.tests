@@ -1,7 +1,8 @@
 // These tests run the real main on a fake terminal. Time is simulated, so waiting takes no time.
 import sockets { FakeSignals }
-import system { FakeEnv, FakeLog, FakeStdin, FakeStdout }
+import system { FakeDisk, FakeEnv, FakeLog, FakeStdin, FakeStdout }
 import unix { FakeTerminal }
+import ./delivery { on_doorstep_with }
 
 with Env = FakeEnv.new(),
   Log = FakeLog.new(),
@@ -49,6 +50,20 @@ test "with no home folder, the card says that records aren't being saved" {
   run_as_written()
   Stdin.after(1s, "q")
   expect main() == 0 and Stdout.out.contains("Records aren't being saved.")
+}
+
+test "the next run shows the dollar for an eruption at the end of the minute as the best tip"
+    with Fs, Disk, FileInfo, FileControl = FakeDisk.new() {
+  run_as_written()
+  trip = on_doorstep_with(sips: 21, psi: 60, ticks_left: 1)
+  var earlier = App { job: :practice(:morning), trip, mode: :playing }
+  earlier.tick()
+  expect earlier.trip.receipt()?.for_the_show == 60 and earlier.is_save_due
+  sync_records(edit earlier, "records")
+
+  Env.arguments = ["--records", "records"]
+  Stdin.after(1s, "q")
+  expect main() == 0 and Stdout.out.contains("Your best tip here is $1.00.")
 }
 
 test "--shift opens on that shift's first order" {

@@ -32,9 +32,9 @@ fn press(game: HostProcess, keys: Str, then_wait: Duration = 100ms) {
   wait(then_wait)
 }
 
-// Types a clean run, with each key between two ticks, and stands on the doorstep until it's safe
-// and no more than `seconds` are left. The terminal is tiny meanwhile, since drawing is slow.
-fn run_to_bell(game: HostProcess, take place: Town, seconds: Int = 60) {
+// Types a clean run, with each key between two ticks, and stands on the doorstep until there's no
+// more than `psi` and `seconds` left. The terminal is tiny meanwhile, since drawing is slow.
+fn run_to_bell(game: HostProcess, take place: Town, seconds: Int = 60, psi: Int = 49) {
   var trip = Delivery.new(place)
   game.resize(2, 2)
   press(game, "d", 12ms)
@@ -52,7 +52,7 @@ fn run_to_bell(game: HostProcess, take place: Town, seconds: Int = 60) {
 
   game.type_text("s")
   trip.stop()
-  while trip.bottle.gauge() >= 50 or trip.seconds_left() > seconds {
+  while trip.bottle.gauge() > psi or trip.seconds_left() > seconds {
     _ = trip.tick()
     wait(25ms)
   }
@@ -98,6 +98,47 @@ test "a shift is saved in the home folder, even with Q straight after its last b
     game.type_text("\rq")
     expect game.wait_for_exit(1s) == 0 and read_file(home_file) is not none
     expect screen(open_game("--shift 42")).contains("Best total...........................$3.06")
+  })
+}
+
+fn expect_on_screen(game: HostProcess, lines: [Str]) {
+  shown = screen(game)
+  for line in lines { expect shown.contains(line) }
+}
+
+test "what's added for the show wins shift 42, and is saved in its best total" with scenarios {
+  run_as_written()
+  on_machine(() => {
+    (game, orders) = (open_game("--shift 42"), Shift.new(42).orders)
+    for order in orders[..4] {
+      run_to_bell(game, order.town)
+      press(game, "\r", 2s)
+      press(game, "n")
+    }
+
+    expect screen(game).contains("Total so far........................$19.98")
+    run_to_bell(game, orders[4].town, seconds: 26, psi: 57)
+    press(game, "\r", 2s)
+    expect_on_screen(game, [
+      "Delivered...........................3 sips",
+      "Opened at...........................57 psi",
+      "With 26 s left",
+      "For the show.........................$0.46",
+      "TIP..................................$1.00",
+      "Shift total.........................$20.98",
+    ])
+
+    press(game, "n")
+    expect_on_screen(game, [
+      "SHIFT 42: YOU WON!",
+      "5              3        21   $1.00   $3.06",
+      "Total         69        51  $20.98  $23.04",
+      "Goal................................$20.73",
+    ])
+
+    game.signal(:kill)
+    expect screen(open_game("--shift 42")).contains("Best total..........................$20.98")
+    expect screen(open_game()).contains("Shifts won...............................1")
   })
 }
 
