@@ -74,8 +74,9 @@ These hold for the game's state. No proof covers the keys or the screen.
 - **What the courier did.** Standing, running, flying, landing and a landing's speed all agree with
   how the courier really moved. A landing in the street is always hard. That a plain jump which
   ends no lower than it began is soft is only tested.
-- **The tip** follows the formula above. More soda, more time, less pressure or no eruption never
-  lowers it, and it can't change once the trip is over.
+- **The tip** follows the rules above, including what's added for the show. Only an eruption earns
+  that, and a dropped bottle earns nothing. With all else equal, more soda, more time, less pressure
+  or no eruption never lowers the tip, and it can't change once the trip is over.
 - **The minute.** A trip starts with 2,400 ticks, at 40 a second. Each tick takes off one, and
   running, stopping, jumping, boosting and ringing leave the clock alone. The trip ends when none
   are left, or earlier by the bell on the doorstep, or by giving up, which always drops the bottle.
@@ -103,6 +104,7 @@ These hold for the game's state. No proof covers the keys or the screen.
   and that a boost with either foot on a strip gets across at the lowest reading that's green.
 - That the roofs are drawn where they are, and that the meters and the receipt show the true gauge,
   soda, time and tip.
+- That the lines on a receipt add up to its tip, and that the longest receipt fits 80 by 24.
 - The keys, the pause, the cards and the summary, and that a shift which is lost isn't counted as
   won.
 - The records file: two games at once, kills, power cuts, a failing disk and a damaged file.
