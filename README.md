@@ -31,9 +31,9 @@ psi or more when the bottle is opened, it erupts: that many percent of the soda 
 is halved. So at the door, it can pay to wait.
 
 If the halved tip is under $1.00, the soaked customer makes it up to $1.00 "for the show", even with
-no soda left to drink. But an eruption never beats a safe delivery: if the same bottle would have
-earned less than $1.00 without erupting, the tip is made up to just that. What's added is part of
-the tip, in shifts and records too. A dropped bottle hasn't erupted, and earns nothing.
+no soda left to drink. But if the same bottle would have earned less than $1.00 at that moment
+without erupting, the tip is made up to just that. What's added is part of the tip, in shifts and
+records too. A dropped bottle hasn't erupted, and earns nothing.
 
 ## Shifts
 A shift has five orders, with one BOOST sign on the first and five on the last. Shifts are numbered
@@ -61,8 +61,10 @@ These hold for the game's state. No proof covers the keys or the screen.
   the end. Only a boost, an eruption, giving up or running out of time costs any.
 - **A boost's push** depends only on the gauge's reading, and a higher reading pushes harder. All of
   it is added to the courier's speed, forward and up, and from a roof it's on top of a plain jump.
-  An empty bottle gives none, and nor does any other control. A jump can't be repeated in the air.
-  That the speed carries the courier forward, and how far, is only tested.
+  An empty bottle gives no push, and no other control gives more than a plain jump. That the speed
+  carries the courier forward, and how far, is only tested.
+- **A jump** can't be repeated in the air. That's proved for the way up. On the way down, it's only
+  tested, and just for a single press of the key.
 - **A boost's cost** is 3 sips and a quarter of the gauge's reading, and the last sips take all the
   pressure with them. The next boost has to wait for half a second. One that gives no push is free.
 - **The door.** The bottle erupts just when the gauge reads 50 or more, and loses that many percent
@@ -71,12 +73,13 @@ These hold for the game's state. No proof covers the keys or the screen.
   off 4 a second, as far as the ends of the gauge. Flying, soft landings and the climb out of an
   alley change nothing, and an empty bottle stays at 0. The controls to run, stop and jump don't
   themselves touch the bottle.
-- **What the courier did.** Standing, running, flying, landing and a landing's speed all agree with
-  how the courier really moved. A landing in the street is always hard. That a plain jump which
-  ends no lower than it began is soft is only tested.
+- **Movement.** The pressure follows what the courier really did: stand, run, fly, or land at some
+  speed. A landing in the street is always hard. A plain jump that ends no lower than it began lands
+  softly, but that's only tested.
 - **The tip** follows the rules above, including what's added for the show. Only an eruption earns
   that, and a dropped bottle earns nothing. With all else equal, more soda, more time, less pressure
-  or no eruption never lowers the tip, and it can't change once the trip is over.
+  or no eruption never lowers the tip. But waiting for the gauge costs time, so with just a few
+  sips, erupting at once can pay more. The tip can't change once the trip is over.
 - **The minute.** A trip starts with 2,400 ticks, at 40 a second. Each tick takes off one, and
   running, stopping, jumping, boosting and ringing leave the clock alone. The trip ends when none
   are left, or earlier by the bell on the doorstep, or by giving up, which always drops the bottle.
@@ -86,11 +89,12 @@ These hold for the game's state. No proof covers the keys or the screen.
 - **A shift's total** is the sum of its receipts' tips. Moving on never drops a receipt or counts
   one twice, and a restart clears them all. The goal follows the rule above, and par on every order
   wins.
-- **Records.** Ending a trip or merging in the file's records never loses or lowers one. A practice
-  tip, or a fifth order's total and win, is noted as its trip ends. A shift's tips never count as
-  practice, and its first four orders record nothing. What's handed over to be saved has all of the
-  game's records, and all that any game had saved in the file. That it gets to the disk, and
-  survives a kill, is only tested.
+- **Records** are never lost or lowered by ending a trip or reading the file. When a practice trip
+  or a shift ends, its record is at least what you earned, and a win is noted. That the record is no
+  more than you earned is only tested. A shift's tips never count as practice, and its first four
+  orders record nothing.
+- **Saving.** What the game sends to the file has all of its own records, and all that were already
+  there. That this gets to the disk, and survives a kill, is only tested.
 
 ## What's only tested
 - The height and length of jumps, the grace for an early or late one, and which roof a fall leads
