@@ -566,3 +566,77 @@ test "whatever keys are pressed, a shift's total is the tips of its trips" (step
     }
   }
 }
+
+fn Game.is_asking(edit self) -> Bool { @screen().contains("This shift will be lost.") }
+
+test "Q in the middle of a jump on order 5 asks first, and P goes on with the jump" {
+  var game = Game.on_shift(Shift.new(42))
+  for _ in 0..4 {
+    game.make_clean_run()
+    game.press("n")
+  }
+
+  expect game.receipt(["Total so far"]) == ["$19.98"]
+  game.press("d")
+  while game.app.trip.courier.is_on_ground { Autopilot { lead: 1 }.play_tick(edit game.app.trip) }
+
+  game.wait(200ms)
+  (before, picture) = (game.progress(), game.screen())
+  game.press("q")
+  expect not game.session.has_quit() and game.is_asking()
+
+  question = game.screen()
+  game.wait(5s)
+  for key in ["q", "b", "n", "r", "t", "\r"] {
+    game.press(key)
+    expect not game.session.has_quit() and game.screen() == question
+  }
+
+  game.press("p")
+  expect game.progress() == before and game.screen() == picture
+  expect not game.app.trip.courier.is_on_ground
+  game.make_clean_run()
+  expect game.receipt(["TIP", "Shift total"]) == ["$3.06", "$23.04"]
+  game.press("q")
+  expect game.session.has_quit() and game.app.records.best_total(42) == 2304
+}
+
+test "R and T ask from a receipt, a card or a pause, and Y goes ahead" {
+  var game = Game.on_shift(Shift.new(42))
+  game.make_clean_run()
+  game.press("r")
+  expect game.is_asking()
+  game.press("p")
+  expect game.receipt(["TIP"]) == ["$6.72"]
+
+  game.press("nt")
+  expect game.is_asking()
+  game.press("p")
+  expect game.screen().contains("Order 2 of 5") and game.receipt(["Total so far"]) == ["$6.72"]
+
+  game.press("d")
+  running = game.screen()
+  for key in ["r", "t", "y"] {
+    game.press(key)
+    expect game.screen() == running and game.app.is_racing()
+  }
+
+  game.press("pr")
+  expect game.is_asking()
+  game.press("p")
+  expect game.screen().contains("PAUSED")
+
+  game.press("ry")
+  expect game.screen().contains("SHIFT 42") and game.screen().contains("Order 1 of 5")
+  expect game.receipt(["Total so far"]) == ["$0.00"] and game.app.records == Records.new()
+  game.press("q")
+  expect game.session.has_quit()
+}
+
+test "in a practice trip, Q quits and R restarts at once" {
+  var game = Game()
+  game.press("dr")
+  expect game.screen().contains("Order 1 of 3")
+  game.press("dq")
+  expect game.session.has_quit()
+}

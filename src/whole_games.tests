@@ -171,3 +171,15 @@ test "a signal doesn't cut a slow save short" with scenarios {
     expect screen(open_game()).contains("Your best tip here is $6.48.")
   })
 }
+
+test "from the question, Y quits and so does Ctrl-C, and the shift records nothing" with scenarios {
+  run_as_written()
+  (key, exit_code) = each(("y", 0), ("\x03", 130))
+  on_machine(() => {
+    game = open_game("--shift 42")
+    press(game, "dq")
+    expect game.exit_code() is none and screen(game).contains("This shift will be lost.")
+    game.type_text(key)
+    expect game.wait_for_exit(1s) == exit_code and read_file(home_file) is none
+  })
+}
