@@ -640,3 +640,60 @@ test "in a practice trip, Q quits and R restarts at once" {
   game.press("dq")
   expect game.session.has_quit()
 }
+
+type Point = on_card | running | in_alley | paused | dropping | on_receipt
+
+// Gives up the orders before this one, and gets to this point of it.
+fn Game.in_shift_at(order: Int, point: Point) -> Game {
+  var game = Game.on_shift(Shift.new(42))
+  for _ in 1..order {
+    game.give_up()
+    game.press("n")
+  }
+
+  match point {
+    :on_card => {}
+    :running => game.press("d")
+    :in_alley => {
+      game.press("d")
+      while game.app.trip.stage is :on_roofs { game.skip(1) }
+    }
+    :paused => game.press("dp")
+    :dropping => game.press("dpn")
+    :on_receipt => game.give_up()
+  }
+
+  game
+}
+
+fn is_under_way_at(order: Int, point: Point) -> Bool {
+  (order, point) is not (1, :on_card) | (5, :dropping | :on_receipt)
+}
+
+fn every_key_but_ctrl_c() -> List<Text> {
+  var keys = List<Text>()
+  for byte in 0..128 {
+    if byte != 3 { keys.push("{Char(u8(byte))}") }
+  }
+
+  keys + ["A", "B", "C", "D", "H", "F", "3~", "15~"].map(rest => "\x1b[{rest}")
+}
+
+test "no key but Ctrl-C throws away a shift that's under way, even if it's held down" {
+  (order, point) = (each(1..=5), each(Point.all))
+  if not is_under_way_at(order, point) { return }
+
+  before = Game.in_shift_at(order, point)
+  receipts = before.shift().receipts(before.app.trip.receipt())
+  for key in every_key_but_ctrl_c() {
+    var game = Game((2, 2), before.app)
+    for _ in 0..3 { game.press(key) }
+    expect not game.session.has_quit() and game.shift().orders == before.shift().orders
+    expect game.shift().receipts(game.app.trip.receipt()).first_items(receipts.size) == receipts
+
+    // The order in hand doesn't start again either.
+    expect game.shift().earlier.size >= order
+      or game.app.mode is not :briefing
+      or before.app.mode is :briefing
+  }
+}
