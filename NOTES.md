@@ -21,6 +21,8 @@
 10. A saved record is never lost or lowered, even if the game is killed.
 11. The lines on a receipt add up to its tip.
 12. Only a bottle that erupts at the door earns anything for the show.
+13. No single key, except Ctrl-C, throws away a shift that's under way.
+14. A question that I back out of changes nothing.
 
 ## Other rules
 - The clock starts when the player sets off with →, D, Space or Enter. It counts the game's 40 ticks
@@ -59,7 +61,7 @@
 - Giving up an order drops the bottle, even on the doorstep. It still counts as one of the five, so
   giving up the fifth ends the shift, which may yet be won.
 - N does nothing between the end of a shift's trip and its receipt, so no receipt is skipped.
-- R and T act at once, even from a pause, and the shift that's left records nothing.
+- A shift that's left while it's under way records nothing.
 
 ### Records
 - A record is saved when the trip that earns it ends, before its receipt shows. A shift's tips never

@@ -18,7 +18,7 @@ green, and a slow terminal slows the clock.
 | Space, ↑ or W | Jump |
 | B | Boost: 3 sips for a push that's as strong as the gauge is high. From a roof, it jumps too |
 | Enter | Ring the bell, on the doorstep |
-| P, R, Q | Pause, restart, quit |
+| P, R, Q | Pause, restart, quit. Ctrl-C always quits at once |
 | N | Take the next order. To give up a trip for it, pause first |
 | T | Take a shift that's picked by chance, unless the clock is running |
 
@@ -47,6 +47,10 @@ goal is nine tenths of the five pars, rounded down to a cent, and a total that r
 You get one try at each order. N on a receipt moves on, and N from a pause gives the order up, which
 drops the bottle. R starts the whole shift again, unless the clock is running. From the summary, N
 returns to practice.
+
+A shift is under way from setting off on its first order until its fifth trip ends. During that
+time, Q, R and T ask before they throw it away. Y goes ahead, and P goes back to just where you
+were. Other keys do nothing, and the clock and the gauge wait.
 
 ## Records
 The game keeps the best tip for each practice order, the best total for each shift, and which shifts
@@ -111,6 +115,8 @@ These hold for the game's state. No proof covers the keys or the screen.
 - That the lines on a receipt add up to its tip, and that the longest receipt fits 80 by 24.
 - The keys, the pause, the cards and the summary, and that a shift which is lost isn't counted as
   won.
+- That no single key but Ctrl-C throws away a shift that's under way, and that backing out of the
+  question changes nothing.
 - The records file: two games at once, kills, power cuts, a failing disk and a damaged file.
 
 ## What's checked at run time

@@ -27,6 +27,9 @@ fn Job.town(self) -> Town {
 // The clock only runs while `playing`. Only a shift has a summary.
 pub type Mode = briefing | playing | paused | summary
 
+// The ways out that would throw a shift away.
+pub type Exit = quit | restart | new_shift
+
 // The receipt waits for this long, while the bottle is opened or dropped.
 const ending_ticks = ticks_per_second * 3 / 2
 
@@ -34,6 +37,8 @@ pub data App {
   job: Job,
   trip: Delivery,
   mode: Mode = :briefing,
+  // What the player is being asked about. Everything else waits as it is for the answer.
+  question: Exit? = none,
   records: Records = Records.new(),
   // These say that the records have to be saved now, and whether that worked the last time.
   is_save_due: Bool = false,
@@ -67,10 +72,21 @@ pub fn App.restart(edit self) {
     }
   }
 
+  if not @can_restart() { return }
   match @job {
     :practice(route) => @take_order(:practice(route))
-    :shift(shift) => if not @is_racing() { @take_order(:shift(shift.restarted())) }
+    :shift(shift) => @take_order(:shift(shift.restarted()))
   }
+}
+
+pub fn App.can_restart(self) -> Bool { @job is :practice(_) or not @is_racing() }
+
+// That's from setting off on its first order until its fifth trip ends.
+pub fn App.is_shift_under_way(self) -> Bool {
+  :shift(shift) = @job else return false
+  has_begun = not shift.earlier.is_empty() or @mode is not :briefing
+  has_ended = shift.is_on_last_order() and @trip.is_over()
+  has_begun and not has_ended
 }
 
 pub fn App.move_on(edit self) {

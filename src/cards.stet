@@ -1,6 +1,7 @@
-// The cards that lie over the picture: the order, the pause, the receipt and a shift's summary.
+// The cards that lie over the picture: the order, the pause, the receipt, a shift's summary, and
+// the question before a shift is thrown away.
 import extra/tui { Frame, Style }
-import ./app { App }
+import ./app { App, Exit }
 import ./art
 import ./bookings { Booking }
 import ./bottle { Serving, eruption_psi, full_sips, sips_per_blast }
@@ -30,6 +31,10 @@ pub fn draw(edit frame: Frame, state: App) {
 
 // Returns the title and the lines of the card that's showing.
 fn words(state: App) -> (Text, List<Text>)? {
+  if state.question is some(exit) {
+    return (question_title(exit), ["This shift will be lost.", "", "Y goes ahead. P goes back."])
+  }
+
   match (state.mode, state.job) {
     (:briefing, :practice(route)) => (game_title, practice_lines(route, state.records))
     (:briefing, :shift(shift)) =>
@@ -41,6 +46,12 @@ fn words(state: App) -> (Text, List<Text>)? {
       (verdict(state, receipt), receipt_lines(state, receipt))
     }
   }
+}
+
+table question_title(exit: Exit) -> Str {
+  :quit      => "QUIT?"
+  :restart   => "START THE SHIFT AGAIN?"
+  :new_shift => "TAKE A NEW SHIFT?"
 }
 
 fn draw_card(edit frame: Frame, column: Int, title: Str, lines: [Text]) {

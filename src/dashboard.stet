@@ -86,6 +86,8 @@ fn practice_advice(state: App) -> Text {
 }
 
 fn shift_advice(state: App, shift: Shift) -> Text {
+  if state.question is not none { return "Y go ahead and lose the shift   P go back" }
+
   leaving = "R restart shift   T new shift   Q quit"
   match state.mode {
     :briefing => "→ set off  ↓ stop  Space jump  B boost  R restart shift  T new shift  Q quit"

@@ -1,6 +1,6 @@
 // What the screen shows, and what each key does.
 import extra/term_ui as ui
-import ./app { App }
+import ./app { App, Exit }
 import ./cards
 import ./dashboard
 import ./delivery { Delivery, ticks_per_second }
@@ -17,6 +17,8 @@ pub fn show(edit app: App) {
   })
 
   dashboard.show_advice(app)
+
+  if app.question is some(exit) { return take_answer(edit app, exit) }
 
   if app.is_moving() and ui.every("tick", tick) { app.tick() }
   if app.is_racing() { steer(edit app.trip) }
@@ -35,13 +37,27 @@ fn handle_menu_keys(edit app: App) {
     :summary => {}
   }
 
-  if is_letter_pressed('r') { app.restart() }
+  if app.can_restart() and is_letter_pressed('r') { ask_or_leave(edit app, :restart) }
   if is_letter_pressed('n') { app.move_on() }
-  if not app.is_racing() and is_letter_pressed('t') {
-    app.take_order(:shift(Shift.new(1 + Random.below(last_number))))
-  }
+  if not app.is_racing() and is_letter_pressed('t') { ask_or_leave(edit app, :new_shift) }
+  if is_letter_pressed('q') { ask_or_leave(edit app, :quit) }
+}
 
-  if is_letter_pressed('q') { ui.quit() }
+fn ask_or_leave(edit app: App, exit: Exit) {
+  if app.is_shift_under_way() { app.question = exit } else { leave(edit app, exit) }
+}
+
+fn take_answer(edit app: App, exit: Exit) {
+  if is_letter_pressed('y') { leave(edit app, exit) }
+  if is_letter_pressed('p') { app.question = none }
+}
+
+fn leave(edit app: App, exit: Exit) {
+  match exit {
+    :quit => ui.quit()
+    :restart => app.restart()
+    :new_shift => app.take_order(:shift(Shift.new(1 + Random.below(last_number))))
+  }
 }
 
 // A terminal doesn't say when a key is released, so a run goes on until it's stopped.

@@ -329,11 +329,11 @@ test "R, T and N do nothing while a shift's clock runs" {
   expect game.progress() == before
 }
 
-test "at any other time, R starts the whole shift again" {
+test "at any other time, R and then Y starts the whole shift again" {
   var game = Game.on_shift(Shift.new(42))
   game.make_clean_run()
   game.press(each("", "n", "ndp", "ndpn"))
-  game.press("r")
+  game.press("ry")
   expect game.app.job == :shift(Shift.new(42)) and game.app.trip == App.new(game.app.job).trip
   expect game.screen().contains("Order 1 of 5") and game.receipt(["Total so far"]) == ["$0.00"]
 }
@@ -451,7 +451,7 @@ test "an eruption adds its halved tip to the total, and R then starts again with
   expect game.receipt(["Opened at", "Delivered", "Sprayed", "TIP", "Shift total"])
     == ["55 psi", "8 sips", "16 sips", "$1.20", "$8.76"]
 
-  game.press("r")
+  game.press("ry")
   expect game.screen().contains("SHIFT 9") and game.screen().contains("Order 1 of 5")
   expect game.receipt(["Total so far"]) == ["$0.00"] and game.app.records == Records.new()
 }
@@ -544,10 +544,10 @@ test "whatever keys are pressed, a shift's total is the tips of its trips" (step
     tips.push(24 * 60)
   }
 
-  keys = ["d", "\r", "n", "d", "\r", "n", "p", "b", "\r", "n", "s", "r"]
+  keys = ["d", "\r", "n", "d", "\r", "n", "p", "b", "\r", "n", "s", "ry"]
   for (choice, ticks) in steps {
     key = keys[choice % keys.size]
-    if key == "r" and not game.app.is_racing() { tips.clear() }
+    if key == "ry" and not game.app.is_racing() { tips.clear() }
     game.press(key)
     if game.app.job is :practice(_) { break }
     if game.app.is_moving() { game.skip(Int(ticks) + 60) }
@@ -696,4 +696,58 @@ test "no key but Ctrl-C throws away a shift that's under way, even if it's held 
       or game.app.mode is not :briefing
       or before.app.mode is :briefing
   }
+}
+
+test "Q, R and T ask just while a shift is under way, and Y does what was asked" {
+  (order, point, key) = (each(1..=5), each(Point.all), each("q", "r", "T"))
+  var game = Game.in_shift_at(order, point)
+  if key != "q" and point is :running | :in_alley { return }
+
+  game.press(key)
+  expect game.is_asking() == is_under_way_at(order, point)
+  if game.is_asking() { game.press(each("y", "Y")) }
+
+  expect game.session.has_quit() == (key == "q")
+  if key == "r" {
+    expect game.progress() == Game.in_shift_at(1, :on_card).progress()
+  }
+
+  if key == "T" {
+    expect game.shift().number != 42 and game.screen().contains("Order 1 of 5")
+  }
+}
+
+test "whatever is pressed while a question waits, backing out of it changes nothing" {
+  (order, point, asked) = (each(1, 2, 5), each(Point.all), each("q", "r", "t"))
+  if not is_under_way_at(order, point) or (asked != "q" and point is :running | :in_alley) {
+    return
+  }
+
+  var game = Game((2, 2), Game.in_shift_at(order, point).app)
+  game.wait(100ms)
+  before = game.app
+  game.press(asked)
+  for key in every_key_but_ctrl_c() {
+    // Ctrl-Z would suspend the Session for good, so whole_games.tests tries that one.
+    if key.lower_ascii() is "y" | "p" | "\x1a" { continue }
+    game.press(key)
+    game.wait(tick)
+  }
+
+  game.press(each("p", "P"))
+  after = game.app
+  expect game.progress() == (before.job, before.trip, before.mode) and after.question is none
+  expect after.ending_ticks_left == before.ending_ticks_left and after.records == before.records
+  expect after.splashes.drops == before.splashes.drops and not game.session.has_quit()
+}
+
+test "the question says what it's about, names just its two keys, and fits 80 by 24" {
+  (key, title) = each(("q", "QUIT?"), ("r", "START THE SHIFT AGAIN?"), ("t", "TAKE A NEW SHIFT?"))
+  var game = Game.in_shift_at(2, each(:paused, :on_receipt))
+  game.press(key)
+  for line in [title, "This shift will be lost.", "Y goes ahead. P goes back."] {
+    expect game.screen().contains("  {line}")
+  }
+
+  expect game.bottom_line() == "Y go ahead and lose the shift   P go back"
 }

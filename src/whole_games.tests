@@ -183,3 +183,18 @@ test "from the question, Y quits and so does Ctrl-C, and the shift records nothi
     expect game.wait_for_exit(1s) == exit_code and read_file(home_file) is none
   })
 }
+
+test "the question is still waiting after Ctrl-Z" with scenarios {
+  run_as_written()
+  on_machine(() => {
+    game = open_game("--shift 42")
+    press(game, "dq")
+    question = screen(game)
+    press(game, "\x1a", 5s)
+    game.signal(:cont)
+    wait(100ms)
+    expect screen(game) == question
+    press(game, "p")
+    expect screen(game).contains("60 s left") and not screen(game).contains("will be lost")
+  })
+}

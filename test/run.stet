@@ -40,6 +40,8 @@ fn main() {
   terminal.add("dpn".bytes)
   wait_for(terminal, edit screen, "YOU GAVE UP")
   terminal.add("q".bytes)
+  wait_for(terminal, edit screen, "This shift will be lost.")
+  terminal.add("y".bytes)
 
   // Read to the end, since it can't end while the terminal's buffer is full.
   while tasks.limit_waits(10s, () => terminal.next()) is not none {}
