@@ -46,10 +46,11 @@ test "it says so if there's no terminal" {
   expect main() == 1 and Log.lines.any(line => line.contains("can't use the terminal"))
 }
 
-test "with no home folder, the card says that records aren't being saved" {
+test "with no home folder, the card says that records aren't being saved, and quitting says why" {
   run_as_written()
   Stdin.after(1s, "q")
   expect main() == 0 and Stdout.out.contains("Records aren't being saved.")
+  expect Log.lines == ["soda: can't save records: there's no home folder"]
 }
 
 test "the next run shows the dollar for an eruption at the end of the minute as the best tip"

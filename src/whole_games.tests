@@ -1,6 +1,6 @@
 // These tests run whole games, side by side, on a simulated machine.
 import extra/tui
-import server/scenarios { HostProcess, read_file, set_disk_fault, start_command, wait }
+import server/scenarios { HostProcess, read_file, remove_file, set_disk_fault, start_command, wait }
 import ./autopilot { Autopilot }
 import ./delivery { Delivery }
 import ./main
@@ -196,5 +196,39 @@ test "the question is still waiting after Ctrl-Z" with scenarios {
     expect screen(game) == question
     press(game, "p")
     expect screen(game).contains("60 s left") and not screen(game).contains("will be lost")
+  })
+}
+
+// What the game printed once it had put the screen back.
+fn last_words(game: HostProcess) -> Text {
+  output = game.terminal_output()
+  Text(output.cut_text("\x1b[?1049l").1 else panic("it didn't put the screen back"))
+}
+
+test "Q saves a shift once an empty file is out of the way, or else says why not" with scenarios {
+  run_as_written()
+  is_removed = each(true, false)
+  on_machine([("scores", "".bytes)], () => {
+    game = open_game("--shift 42 --records scores")
+    for order in Shift.new(42).orders {
+      run_to_bell(game, order.town)
+      press(game, "\r", 2s)
+      press(game, "n")
+    }
+
+    expect_on_screen(game, ["$23.04  $23.04", "Records aren't being saved."])
+    if is_removed { remove_file("scores") }
+    game.type_text("q")
+    expect game.wait_for_exit(1s) == 0
+    if is_removed {
+      expect last_words(game) == ""
+      expect screen(open_game("--shift 42 --records scores"))
+        .contains("Best total..........................$23.04")
+      expect screen(open_game("--records scores"))
+        .contains("Shifts won...............................1")
+    } else {
+      expect read_file("scores") == ""
+      expect last_words(game) == "soda: can't save records: scores: the file isn't understood\r\n"
+    }
   })
 }
