@@ -1,6 +1,9 @@
 // These tests run whole games, side by side, on a simulated machine.
+import unix { SignalKind }
 import extra/tui
-import server/scenarios { HostProcess, read_file, remove_file, set_disk_fault, start_command, wait }
+import server/scenarios {
+  HostProcess, main_host, read_file, remove_file, set_disk_fault, start_command, wait, write_file,
+}
 import ./autopilot { Autopilot }
 import ./delivery { Delivery }
 import ./main
@@ -230,5 +233,63 @@ test "Q saves a shift once an empty file is out of the way, or else says why not
       expect read_file("scores") == ""
       expect last_words(game) == "soda: can't save records: scores: the file isn't understood\r\n"
     }
+  })
+}
+
+table Trouble    | path: Str      | reason: Str {
+  not_understood | "scores"       | "the file isn't understood"
+  missing_folder | "saves/scores" | "no such file or folder"
+  denied         | "scores"       | "permission denied"
+  full_disk      | "scores"       | "the disk is full"
+}
+
+fn set_trouble(trouble: Trouble, is_on: Bool) {
+  match trouble {
+    :not_understood => if is_on { write_file("scores", "hello") } else { remove_file("scores") }
+    :missing_folder => if not is_on { write_file("saves/other", "") }
+    :denied => main_host().edit_disk((edit disk) => {
+      disk.denied = if is_on { ["scores"] } else { [] }
+    })
+    :full_disk => set_disk_fault(if is_on { :full } else { :ok })
+  }
+}
+
+type Goodbye = keys(Text, Int) | signal(SignalKind)
+
+test "however the game ends, a record is saved if it can be by then" with scenarios {
+  run_as_written()
+  (trouble, is_mended) = (each(Trouble.all), each(true, false))
+  goodbye: Goodbye =
+    each(:keys("q", 0), :keys("rdqy", 0), :keys("\x03", 130), :signal(:hup), :signal(:term))
+  on_machine(() => {
+    set_trouble(trouble, true)
+    arguments = "--shift 7 --records {trouble.path}"
+    game = open_game(arguments)
+    game.resize(2, 2)
+    for _ in 0..5 {
+      press(game, "dpn", 2s)
+      press(game, "n")
+    }
+
+    if is_mended { set_trouble(trouble, false) }
+    match goodbye {
+      :keys(keys, exit_code) => {
+        game.type_text(keys)
+        expect game.wait_for_exit(1s) == exit_code
+        complaint = "soda: can't save records: {trouble.path}: {trouble.reason}\r\n"
+        expect last_words(game) == if is_mended { "" } else { complaint }
+      }
+      :signal(kind) => {
+        game.signal(kind)
+        expect game.wait_for_exit(1s) == Int(kind.exit_code()) and last_words(game) == ""
+      }
+    }
+
+    if not is_mended {
+      expect read_file(trouble.path) == if trouble is :not_understood { "hello" } else { none }
+      set_trouble(trouble, false)
+    }
+
+    expect screen(open_game(arguments)).contains("Best total") == is_mended
   })
 }
