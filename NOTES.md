@@ -72,3 +72,5 @@
   file, or one with anything in it that this version doesn't know, isn't understood.
 - Records that can't be saved last until the game ends. It tries again after each practice trip and
   each shift, and the warning goes once that works.
+- A game that's ended by a signal, as when its window is closed, makes the last try to save too, but
+  prints nothing if that fails.

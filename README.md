@@ -56,7 +56,9 @@ were. Other keys do nothing, and the clock and the gauge wait.
 The game keeps the best tip for each practice order, the best total for each shift, and which shifts
 you've won. They're saved as each trip ends, in `~/.shaken-soda-records.json`, or in the file that
 `--records` names. Several games can share it. If it can't be read, understood or written, it's left
-alone, and the cards say that records aren't being saved.
+alone, and the cards say that records aren't being saved. The game then tries once more as it ends.
+If that fails after Q or Ctrl-C, a line on standard error names the file and says why, or says that
+there's no home folder. The exit code is the same either way.
 
 ## What's proved
 These hold for the game's state. No proof covers the keys or the screen.
@@ -117,7 +119,8 @@ These hold for the game's state. No proof covers the keys or the screen.
   won.
 - That no single key but Ctrl-C throws away a shift that's under way, and that backing out of the
   question changes nothing.
-- The records file: two games at once, kills, power cuts, a failing disk and a damaged file.
+- The records file: two games at once, kills, power cuts, a failing disk, a damaged file, and the
+  last try as the game ends.
 
 ## What's checked at run time
 That a clean run of a shift's route earns its par in 30 to 50 seconds, as the route is drawn. One

@@ -40,9 +40,9 @@ pub data App {
   // What the player is being asked about. Everything else waits as it is for the answer.
   question: Exit? = none,
   records: Records = Records.new(),
-  // These say that the records have to be saved now, and whether that worked the last time.
+  // These say that the records have to be saved now, and why that failed the last time.
   is_save_due: Bool = false,
-  is_saving: Bool = true,
+  save_problem: Text? = none,
   splashes: Splashes = Splashes.new(),
   has_spilled: Bool = false,
   ending_ticks_left: Size = ending_ticks,
@@ -58,7 +58,12 @@ pub fn App.take_order(edit self, take job: Job) {
   claim @job == job and @trip.receipt() is none
   claim identical(@records, old @records) and @is_save_due == old @is_save_due
 
-  self = App { ..App.new(job), records: @records, is_save_due: @is_save_due, is_saving: @is_saving }
+  self = App {
+    ..App.new(job),
+    records: @records,
+    is_save_due: @is_save_due,
+    save_problem: @save_problem,
+  }
 }
 
 // A shift's order gets one try, so there it's the whole shift that starts again.

@@ -17,7 +17,11 @@ const game_title = "SHAKEN SODA DELIVERY"
 
 pub fn draw(edit frame: Frame, state: App) {
   (title, lines) = words(state) else return
-  warning: List<Text> = if state.is_saving { [] } else { ["Records aren't being saved."] }
+  warning: List<Text> = if state.save_problem is none {
+    []
+  } else {
+    ["Records aren't being saved."]
+  }
 
   // After a trip, a card keeps clear of the door, on the right, and otherwise of the shop.
   column = if state.trip.is_over() {

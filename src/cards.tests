@@ -191,7 +191,7 @@ test "with every line that it can have, each of a shift's cards fits 80 by 24" {
     shift = shift.after(trip.receipt() else panic("it didn't ring"))
   }
 
-  var state = App { job: :shift(shift), trip, ending_ticks_left: 0, is_saving: false }
+  var state = App { job: :shift(shift), trip, ending_ticks_left: 0, save_problem: "it's full" }
   state.note_result()
   state.mode = each(:playing, :summary, :briefing)
   if state.mode is :briefing { state.restart() }

@@ -14,9 +14,9 @@ pub fn default_path() -> Path? {
   settings.path("HOME/.shaken-soda-records.json") catch _ { none }
 }
 
-// Adds the file's records to these, and these to the file's. Returns whether the file has them all,
+// Adds the file's records to these, and these to the file's. Fails unless the file has them all,
 // and could take more.
-pub fn sync(path: Path, edit records: Records) -> Bool {
+pub fn sync(path: Path, edit records: Records) {
   claim records.keeps(old records)
   claim never uses files except [files.read, io.open_to_write, io.update]
 
@@ -25,11 +25,7 @@ pub fn sync(path: Path, edit records: Records) -> Bool {
     load(path, edit records)
     check_writable(path)
     io.update(path, wait: longest_wait, contents => updated(contents, edit records))
-  }) catch e {
-    return e is NothingToSave(_)
-  }
-
-  true
+  }) catch NothingToSave {} {}
 }
 
 // This comes first, so that the records in a file that can't be written are still shown.

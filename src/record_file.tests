@@ -6,16 +6,21 @@ import ./tip { Cents }
 
 with Fs, Disk, FileInfo, FileControl = FakeDisk.new()
 
+fn can_sync(path: Path, edit records: Records) -> Bool {
+  sync(path, edit records) catch _ { return false }
+  true
+}
+
 // Each call is a game of its own.
 fn save_tip(route: Route, tip: Cents) -> Bool {
   var records = Records.new()
   records.note_tip(route, tip)
-  sync("records", edit records)
+  can_sync("records", edit records)
 }
 
 fn reopened() -> Records {
   var records = Records.new()
-  _ = sync("records", edit records)
+  _ = can_sync("records", edit records)
   records
 }
 
@@ -27,13 +32,13 @@ test "every kind of record is saved, and read back" {
   records.note_tip(:morning, 648)
   records.note_shift(42, 2300, is_won: true)
   records.note_shift(7, 0, is_won: false)
-  expect sync("records", edit records)
+  expect can_sync("records", edit records)
   expect Fs.files["records"] == sample.bytes and reopened() == records
 }
 
 test "a missing file means no records yet, and isn't made until there's one" {
   var records = Records.new()
-  expect sync("records", edit records) and records == Records.new()
+  expect can_sync("records", edit records) and records == Records.new()
   expect Fs.files.is_empty()
 }
 
@@ -59,7 +64,7 @@ test "a file that can't be read, or is in a missing folder, is reported before t
   Fs.files["records"] = copy sample.bytes
   Fs.denied = ["records"]
   var records = Records.new()
-  expect not sync("records", edit records) and not sync("nowhere/records", edit records)
+  expect not can_sync("records", edit records) and not can_sync("nowhere/records", edit records)
 }
 
 test "a read-only file or folder is reported before there's a record, and its records still show" {
@@ -71,9 +76,9 @@ test "a read-only file or folder is reported before there's a record, and its re
   }
 
   var records = Records.new()
-  expect not sync("saves/records", edit records) and records.best_tip(:morning) == 648
+  expect not can_sync("saves/records", edit records) and records.best_tip(:morning) == 648
   records.note_tip(:morning, 700)
-  expect not sync("saves/records", edit records) and Fs.files["saves/records"] == sample.bytes
+  expect not can_sync("saves/records", edit records) and Fs.files["saves/records"] == sample.bytes
 }
 
 test "a full disk leaves the file as it was, and what couldn't be saved goes in the next time" {
@@ -81,11 +86,11 @@ test "a full disk leaves the file as it was, and what couldn't be saved goes in 
   Fs.free_bytes = 0
   var records = Records.new()
   records.note_tip(:night, 100)
-  expect not sync("records", edit records) and Fs.files["records"] == sample.bytes
+  expect not can_sync("records", edit records) and Fs.files["records"] == sample.bytes
   expect records.best_tip(:morning) == 648 and records.best_tip(:night) == 100
 
   Fs.free_bytes = 1_000_000
-  expect sync("records", edit records) and reopened() == records
+  expect can_sync("records", edit records) and reopened() == records
 }
 
 type Few = Int where 1 <= it <= 3
@@ -101,7 +106,7 @@ test "whatever two games earn, the file has the best of each record" (results: R
       :total(number, cents, is_won) => game.note_shift(number, cents, is_won)
     }
 
-    expect sync("records", edit game)
+    expect can_sync("records", edit game)
   }
 
   (saved, all) = (reopened(), results.map(each => each.1))

@@ -239,7 +239,7 @@ test "Q saves a shift once an empty file is out of the way, or else says why not
 table Trouble    | path: Str      | reason: Str {
   not_understood | "scores"       | "the file isn't understood"
   missing_folder | "saves/scores" | "no such file or folder"
-  denied         | "scores"       | "permission denied"
+  denied         | "scores"       | "access is denied"
   full_disk      | "scores"       | "the disk is full"
 }
 
