@@ -751,3 +751,30 @@ test "the question says what it's about, names just its two keys, and fits 80 by
 
   expect game.bottom_line() == "Y go ahead and lose the shift   P go back"
 }
+
+// Runs for half a second, and then sends these pieces with this long between them.
+fn Game.running_with(pieces: [Str], gap: Duration) -> Game {
+  var game = Game()
+  game.press("d")
+  game.wait(500ms)
+  for index, piece in pieces {
+    if index > 0 { game.wait(gap) }
+    game.press(piece)
+  }
+
+  game
+}
+
+test "an arrow that comes late stops or jumps, and neither boosts nor turns the courier" {
+  (letter, gap) = (each("B", "A"), each(80ms, 500ms))
+  pieces = each("\x1b [{letter}", "\x1b[ {letter}", "\x1b [ {letter}")
+  var game = Game.running_with(pieces.split(' ').list(), gap)
+  courier = game.app.trip.courier
+  expect game.screen().contains("24 sips") and courier.facing is :right
+  expect (courier.is_running, courier.is_on_ground) == (letter == "A", letter == "B")
+}
+
+test "a capital B is one boost, alone or after Esc" {
+  var game = Game.running_with(each("\x1b B", "B").split(' ').list(), 80ms)
+  expect game.screen().contains("21 sips")
+}
