@@ -293,3 +293,75 @@ test "however the game ends, a record is saved if it can be by then" with scenar
     expect screen(open_game(arguments)).contains("Best total") == is_mended
   })
 }
+
+// Each is a little over a whole number of ticks, so that no key ties with one.
+table Gap | time: Duration {
+  instant | 100us
+  short   | 25100us
+  late    | 75100us
+  long    | 1500100us
+}
+
+table Arrow | letter: Str {
+  up        | "A"
+  down      | "B"
+  right     | "C"
+  left      | "D"
+}
+
+table Letter | text: Str {
+  a          | "A"
+  b          | "B"
+  d          | "D"
+  small_b    | "b"
+  pause      | "p"
+  stop       | "s"
+}
+
+// These do nothing, and a capital letter that follows one is still that letter.
+table Stray    | pieces: Str {
+  escape       | "\x1b"
+  bracket      | "x ["
+  broken_arrow | "\x1b [ x"
+  broken_early | "\x1b x ["
+  doubled      | "\x1b [ ["
+}
+
+type Typing = arrow(Arrow, Gap, Gap) | arrow_after_escape(Arrow, Gap) | letter(Stray?, Letter)
+type Typings = List<Typing> where it.size <= 12
+
+test "a game on a slow link plays just like one that gets each key whole" (typings: Typings)
+    with scenarios {
+  run_as_written()
+  on_machine(() => {
+    (slow, quick) = (open_game(), open_game())
+    for game in [slow, quick] { game.resize(2, 2) }
+    for typing in [:arrow(:right, :late, :late)] + typings {
+      match typing {
+        :arrow(arrow, first, second) => {
+          press(slow, "\x1b", first.time)
+          press(slow, "[", second.time)
+          slow.type_text(arrow.letter)
+          quick.type_text("\x1b[{arrow.letter}")
+        }
+        :arrow_after_escape(arrow, gap) => {
+          press(slow, "\x1b", gap.time)
+          for game in [slow, quick] { game.type_text("\x1b[{arrow.letter}") }
+        }
+        :letter(before, letter) => {
+          if before is some(stray) {
+            for piece in stray.pieces.split(' ') { press(slow, piece, Gap.late.time) }
+          }
+
+          for game in [slow, quick] { game.type_text(letter.text) }
+        }
+      }
+
+      wait(Gap.late.time * 3)
+    }
+
+    for game in [slow, quick] { game.resize(80, 24) }
+    wait(Gap.short.time)
+    expect screen(slow) == screen(quick)
+  })
+}
