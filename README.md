@@ -8,8 +8,14 @@ the last. After those, work a shift.
     stet build
     tmp/main [--shift N] [--records FILE]
 
-It looks best with 256 colors, at 80 by 24 or larger. It has two limits: signs need color to turn
-green, and a slow terminal slows the clock.
+It looks best with 256 colors, at 80 by 24 or larger. It has three limits: signs need color to turn
+green, a slow terminal slows the clock, and a slow link can break up an arrow that's in an unusual
+form.
+
+Most terminals send an arrow as Esc, `[` and a capital A, B, C or D. With no other key between them,
+those are one arrow, however far apart they come. In any other form, such as Esc `O` `B`, or with
+Shift or Ctrl held, an arrow's bytes have to come within 50 ms of each other. Otherwise its last
+letter may be read as a key of its own, and a B boosts.
 
 | Key | What it does |
 |-|-|
@@ -119,6 +125,7 @@ These hold for the game's state. No proof covers the keys or the screen.
   won.
 - That no single key but Ctrl-C throws away a shift that's under way, and that backing out of the
   question changes nothing.
+- That an arrow which comes in pieces is still that arrow, and that no other key is lost to it.
 - The records file: two games at once, kills, power cuts, a failing disk, a damaged file, and the
   last try as the game ends.
 
@@ -138,5 +145,5 @@ compiler couldn't prove safe.
 | planner, alleys, clean_run | Drawing a shift's routes, and their pars |
 | records, record_file | The best tips and totals, and saving them |
 | app, splashes | The current order and the flying drops |
-| view, dashboard, cards | The keys, and the text on the screen |
+| view, arrows, dashboard, cards | The keys, and the text on the screen |
 | scene, art, picture | The pixels |

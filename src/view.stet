@@ -1,6 +1,7 @@
 // What the screen shows, and what each key does.
 import extra/term_ui as ui
 import ./app { App, Exit }
+import ./arrows { Arrow }
 import ./cards
 import ./dashboard
 import ./delivery { Delivery, ticks_per_second }
@@ -18,17 +19,18 @@ pub fn show(edit app: App) {
 
   dashboard.show_advice(app)
 
+  arrow = arrows.pressed()
   if app.question is some(exit) { return take_answer(edit app, exit) }
 
   if app.is_moving() and ui.every("tick", tick) { app.tick() }
-  if app.is_racing() { steer(edit app.trip) }
+  if app.is_racing() { steer(edit app.trip, arrow) }
   if app.is_racing() and ui.is_pressed(:enter) { app.ring_bell() }
-  handle_menu_keys(edit app)
+  handle_menu_keys(edit app, arrow)
 }
 
-fn handle_menu_keys(edit app: App) {
+fn handle_menu_keys(edit app: App, arrow: Arrow?) {
   match app.mode {
-    :briefing => if is_right_pressed() or ui.is_pressed(:enter) or ui.is_pressed(:char(' ')) {
+    :briefing => if is_right_pressed(arrow) or ui.is_pressed(:enter) or ui.is_pressed(:char(' ')) {
       app.mode = :playing
       app.trip.run(:right)
     }
@@ -61,15 +63,15 @@ fn leave(edit app: App, exit: Exit) {
 }
 
 // A terminal doesn't say when a key is released, so a run goes on until it's stopped.
-fn steer(edit trip: Delivery) {
-  if is_right_pressed() { trip.run(:right) }
-  if ui.is_pressed(:left) or is_letter_pressed('a') { trip.run(:left) }
-  if ui.is_pressed(:down) or is_letter_pressed('s') { trip.stop() }
-  if ui.is_pressed(:up) or ui.is_pressed(:char(' ')) or is_letter_pressed('w') { trip.jump() }
+fn steer(edit trip: Delivery, arrow: Arrow?) {
+  if is_right_pressed(arrow) { trip.run(:right) }
+  if arrow == :left or is_letter_pressed('a') { trip.run(:left) }
+  if arrow == :down or is_letter_pressed('s') { trip.stop() }
+  if arrow == :up or ui.is_pressed(:char(' ')) or is_letter_pressed('w') { trip.jump() }
   if is_letter_pressed('b') { _ = trip.loosen_cap() }
 }
 
-fn is_right_pressed() -> Bool { ui.is_pressed(:right) or is_letter_pressed('d') }
+fn is_right_pressed(arrow: Arrow?) -> Bool { arrow == :right or is_letter_pressed('d') }
 
 // Letters work with Caps Lock on too.
 fn is_letter_pressed(letter: Char) -> Bool {
