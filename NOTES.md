@@ -23,6 +23,8 @@
 12. Only a bottle that erupts at the door earns anything for the show.
 13. No single key, except Ctrl-C, throws away a shift that's under way.
 14. A question that I back out of changes nothing.
+15. Every shift keeps its routes, pars and goal.
+16. Clean runs that all take off on a column's last tick, 0 to 4 columns early, win every shift.
 
 ## Other rules
 - The clock starts when the player sets off with →, D, Space or Enter. It counts the game's 40 ticks
@@ -59,8 +61,11 @@
   routes, customers and pars mustn't change from one version to the next.
 - An alley has a sign just when no plain jump can cross it, even a late one with an empty bottle.
   Any other alley is cleared by a running jump with either foot on the roof's last six columns.
-- A clean run takes 30 to 50 seconds, which includes standing on the doorstep until the gauge is out
-  of the red. It earns par whether its take-offs are all at the last column or all up to four early.
+- Par is set by taking off on the first tick in a column. Such a clean run earns par whether its
+  take-offs are all at the last column or all up to four early. It takes 30 to 50 seconds, which
+  includes standing on the doorstep until the gauge is out of the red.
+- A tick later can earn a little less than par, take just over 50 seconds or find a sign yellow. It
+  can also earn a little more, or take just under 30 seconds.
 - Giving up an order drops the bottle, even on the doorstep. It still counts as one of the five, so
   giving up the fifth ends the shift, which may yet be won.
 - N does nothing between the end of a shift's trip and its receipt, so no receipt is skipped.

@@ -50,6 +50,11 @@ Each order has a par, which is the tip for a clean run: one that never stops bef
 finds every sign green, boosts just at the signs, never falls, and rings as soon as it's safe. The
 goal is nine tenths of the five pars, rounded down to a cent, and a total that reaches it wins.
 
+The courier spends one or two ticks of 25 ms in each column, and par is set by taking off on the
+first tick in a column. A tick later can earn a little less, take just over 50 seconds or find a
+sign yellow. Clean runs that all take off on a column's last tick, 0 to 4 columns early, still win
+every shift.
+
 You get one try at each order. N on a receipt moves on, and N from a pause gives the order up, which
 drops the bottle. R starts the whole shift again, unless the clock is running. From the summary, N
 returns to practice.
@@ -113,9 +118,10 @@ These hold for the game's state. No proof covers the keys or the screen.
   back to.
 - That every route can be delivered without an eruption.
 - All 9,999 shifts, by test/every_shift.stet: that no two routes are the same, that each has its
-  number of signs, and that a clean run earns its par in 30 to 50 seconds. For each shape of alley,
+  number of signs, that a clean run on first ticks earns its par in 30 to 50 seconds, and that clean
+  runs on last ticks win, if they're all the same number of columns early. For each shape of alley,
   it tries the jumps and boosts where there's least room. Earning par by real keys is tested on
-  shift 42.
+  shift 42, and on order 1 of shift 214.
 - The BOOST signs, as read from the picture: their readings, their colors and their orange strips,
   and that a boost with either foot on a strip gets across at the lowest reading that's green.
 - That the roofs are drawn where they are, and that the meters and the receipt show the true gauge,
@@ -130,10 +136,10 @@ These hold for the game's state. No proof covers the keys or the screen.
   last try as the game ends.
 
 ## What's checked at run time
-That a clean run of a shift's route earns its par in 30 to 50 seconds, as the route is drawn. One
-that fails is drawn again. That a town has room for the courier short of the door, as each trip
-starts; that there's a roof to climb back to after a fall; and any index or arithmetic that the
-compiler couldn't prove safe.
+That a clean run of a shift's route, on first ticks, earns its par in 30 to 50 seconds, as the route
+is drawn. One that fails is drawn again. That a town has room for the courier short of the door, as
+each trip starts; that there's a roof to climb back to after a fall; and any index or arithmetic
+that the compiler couldn't prove safe.
 
 ## The code
 | In src/ | What it has |

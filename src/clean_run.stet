@@ -16,7 +16,8 @@ const shortest_ticks = 30 * ticks_per_second
 const longest_ticks = 50 * ticks_per_second
 
 // Returns none unless a clean run takes 30 to 50 seconds. So that par doesn't take perfect timing,
-// the run also has to earn the same with every lead.
+// the run also has to earn the same with every lead. It always takes off on its first tick in the
+// column, and a tick later may not earn the same.
 pub fn par(town: Town) -> Cents? {
   cents = try timely_tip(town, 0)
   for lead in 1..=longest_lead {

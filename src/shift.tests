@@ -1,3 +1,5 @@
+import /test/referee { play }
+
 test "the goal is nine tenths of the pars, rounded down, and reaching it wins" {
   order = Shift.new(1).order()
   shift = Shift.of(1, [819, 648, 480, 348, 216].map(par => Order { ..order, par }))
@@ -29,4 +31,12 @@ test "shift 42 is always the same" {
     ("Uncle Pavlos", 892, 300),
     ("Ms. Dhillon", 778, 306),
   ]
+}
+
+test "a tick late, order 5 of shift 1319 finds a sign yellow, and still gets across" {
+  place = Shift.new(1319).orders[4].town
+  expect not play(place, 0, :first_tick).has_met_yellow_sign
+
+  late = play(place, 0, :last_tick)
+  expect late.has_met_yellow_sign and late.trip.stage is :served
 }

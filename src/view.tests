@@ -778,3 +778,21 @@ test "a capital B is one boost, alone or after Esc" {
   var game = Game.running_with(each("\x1b B", "B").split(' ').list(), 80ms)
   expect game.screen().contains("21 sips")
 }
+
+test "order 1 of shift 214 earns par on each column's first tick, and a little less on its last" {
+  keys = "wwwbwwwwwwwwwwws\r"
+  first = [80, 154, 224, 288, 379, 483, 569, 634, 695, 785, 836, 907, 975, 1034, 1095, 1189, 1271]
+  last = [81, 155, 225, 289, 382, 485, 572, 636, 697, 787, 838, 909, 978, 1036, 1097, 1190, 1280]
+  (ticks, seconds, cents) = each((first, 29, 819), (last, 28, 798))
+
+  var game = Game.on_shift(Shift.new(214))
+  game.press("d")
+  for index, at in ticks {
+    game.skip(at - (2400 - game.app.trip.ticks_left))
+    game.press(keys[index..index + 1])
+  }
+
+  game.wait_for_receipt()
+  expect game.receipt(["Delivered", "TIP", "Par"]) == ["21 sips", dollars(cents), "$8.19"]
+  expect game.screen().contains("With {seconds} s left")
+}

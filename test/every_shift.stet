@@ -2,7 +2,7 @@
 import cores
 import /src/shift { Shift, ShiftNumber }
 import /src/town { Town }
-import ./referee { check_alley, check_par }
+import ./referee { check_alley, check_par, check_win }
 
 // Alleys of one shape differ only in the room around them, so it's enough to try the tightest.
 data Shape { gap: Int, rise: Int, sign: Int?, measure: Measure }
@@ -41,6 +41,10 @@ fn play_shift(number: ShiftNumber) -> Shift {
     check_par(order.town, at + 1, order.par, lead: number % 5) catch e {
       panic("shift {number}, order {at + 1}: {e.rule}")
     }
+  }
+
+  for lead in 0..=4 {
+    check_win(shift, lead) catch e { panic("shift {number}: {e.rule}") }
   }
 
   shift

@@ -3,6 +3,7 @@
 import /src/bottle { Psi, Sips, thrust_at }
 import /src/courier { Courier }
 import /src/delivery { Delivery }
+import /src/shift { Shift }
 import /src/town { Town }
 
 pub data BrokenRule { rule: Text }
@@ -78,19 +79,31 @@ fn check_needs_boost(place: Town, index: Int, column: Int, sips: Sips) {
   }
 }
 
-// Plays a clean run a tick at a time, taking off `lead` columns early, and checks that it earns
-// par.
-pub fn check_par(place: Town, signs: Int, par: Int, lead: Int) {
-  var trip = Delivery.new(place), index = 0, boosts = 0
+// The courier spends one or two ticks in each column.
+pub type Timing = first_tick | last_tick
+
+fn is_on_time(trip: Delivery, timing: Timing) -> Bool {
+  if timing is :first_tick { return true }
+  var runner = trip.courier
+  _ = runner.step(trip.town, trip.bottle.sips)
+  runner.column() != trip.courier.column()
+}
+
+pub data CleanRun { trip: Delivery, boosts: Int, has_met_yellow_sign: Bool }
+
+// Plays a clean run a tick at a time, taking off `lead` columns early.
+pub fn play(place: Town, lead: Int, timing: Timing) -> CleanRun {
+  var trip = Delivery.new(place), index = 0, boosts = 0, has_met_yellow_sign = false
   trip.run(:right)
   while not trip.is_on_doorstep() {
     (heel, roof) = (trip.courier.column(), place.buildings[index])
-    if trip.courier.is_on_ground and roof.chimney_left == heel + 5 + lead { trip.jump() }
-    if heel == roof.right - 1 - lead {
+    is_at_chimney = trip.courier.is_on_ground and roof.chimney_left == heel + 5 + lead
+    if is_at_chimney and is_on_time(trip, timing) { trip.jump() }
+    if heel == roof.right - 1 - lead and is_on_time(trip, timing) {
       index += 1
       if not trip.courier.is_on_ground { fail BrokenRule { rule: "it has to land before an edge" } }
       if place.buildings[index].boost is some(sign) {
-        if trip.bottle.gauge() < sign { fail BrokenRule { rule: "every sign has to be green" } }
+        if trip.bottle.gauge() < sign { has_met_yellow_sign = true }
         _ = trip.loosen_cap()
         boosts += 1
       } else {
@@ -106,6 +119,13 @@ pub fn check_par(place: Town, signs: Int, par: Int, lead: Int) {
   trip.stop()
   while trip.bottle.gauge() >= 50 and not trip.is_over() { _ = trip.tick() }
   trip.ring_bell()
+  CleanRun { trip, boosts, has_met_yellow_sign }
+}
+
+// Checks that a clean run earns par, if it takes off on the first tick in a column.
+pub fn check_par(place: Town, signs: Int, par: Int, lead: Int) {
+  CleanRun { trip, boosts, has_met_yellow_sign } = play(place, lead, :first_tick)
+  if has_met_yellow_sign { fail BrokenRule { rule: "every sign has to be green" } }
   if boosts != signs or trip.bottle.sips != 24 - 3 * signs {
     fail BrokenRule { rule: "it has to boost at {signs} signs" }
   }
@@ -115,4 +135,16 @@ pub fn check_par(place: Town, signs: Int, par: Int, lead: Int) {
   }
 
   if trip.receipt()?.tip != par { fail BrokenRule { rule: "it has to earn par" } }
+}
+
+// Checks that clean runs reach the goal, even if they all take off on a column's last tick.
+pub fn check_win(shift: Shift, lead: Int) {
+  total = shift.orders.sum(order => {
+    run = play(order.town, lead, :last_tick)
+    (run.trip.receipt() else panic("the trip didn't end")).tip
+  })
+
+  if total < shift.goal() {
+    fail BrokenRule { rule: "runs {lead} columns early have to win" }
+  }
 }
