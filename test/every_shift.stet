@@ -1,5 +1,7 @@
 // Draws all 9,999 shifts, and has the referee check their routes.
+import codec
 import cores
+import sha256
 import /src/shift { Shift, ShiftNumber }
 import /src/town { Town }
 import ./referee { check_alley, check_par, check_win }
@@ -33,6 +35,28 @@ fn main() {
   if all_pars != 24_370_575 {
     panic("the shifts have changed: their pars add up to {all_pars}")
   }
+
+  found = fingerprint(shifts)
+  if found != "972e1284d11646a5d6670abae27ea5f23c16c3cda2717bf7132a7edca7903c93" {
+    panic("the shifts have changed: their fingerprint is {found}")
+  }
+}
+
+// This covers each goal, par, roof, sign and chimney.
+fn fingerprint(shifts: [Shift]) -> Text {
+  var hash = sha256.Sha256.new()
+  for shift in shifts {
+    hash.add("goal {shift.goal()}\n")
+    for order in shift.orders {
+      hash.add("par {order.par}\n")
+      for roof in order.town.buildings {
+        (sign, chimney) = (roof.boost else 0, roof.chimney_left else 0)
+        hash.add("{roof.left} {roof.right} {roof.height} {sign} {chimney}\n")
+      }
+    }
+  }
+
+  codec.hex(hash.digest())
 }
 
 fn play_shift(number: ShiftNumber) -> Shift {
