@@ -1,6 +1,5 @@
 // The arrow keys. A terminal sends each as Esc, [ and a capital letter. If those come more than
 // 50 ms apart, term_ui reports them as separate keys, and this puts them back together.
-import bytes { Bytes, encode_to, try_decode }
 import extra/term_ui as ui
 import extra/tui { Event }
 
@@ -8,26 +7,22 @@ pub type Arrow = up | down | right | left
 
 // How much of an arrow the latest keys make.
 type Prefix = nothing | escape | escape_and_bracket
-Prefix is Bytes
+
+// term_ui keeps it as bytes between passes. `is Bytes` would make it one of the saved types.
+fn read_prefix(bytes: [u8]) -> Prefix? { Prefix.all.get(try bytes.first()) }
+fn write_prefix(prefix: Prefix, edit bytes: List<u8>) { bytes.push(u8(Int(prefix))) }
 
 // Returns the arrow that has just been pressed, and keeps its letter from the rest of the view.
 // Call this in every pass, since it has to see every key.
 pub fn pressed() -> Arrow? {
   var arrow: Arrow? = none
-  ui.with_state(
-    "arrows",
-    "prefix",
-    Prefix.nothing,
-    try_decode<Prefix>,
-    encode_to<Prefix>,
-    (edit prefix) => {
-      ui.intercept_keys(event => {
-        arrow = prefix.arrow_ended_by(event)
-        prefix = prefix.after(event)
-        arrow is not none
-      })
-    },
-  )
+  ui.with_state("arrows", "prefix", Prefix.nothing, read_prefix, write_prefix, (edit prefix) => {
+    ui.intercept_keys(event => {
+      arrow = prefix.arrow_ended_by(event)
+      prefix = prefix.after(event)
+      arrow is not none
+    })
+  })
 
   arrow
 }
