@@ -1,6 +1,7 @@
 // A Session runs the view with no terminal.
 import ./app { Job, Mode }
 import ./autopilot { Autopilot }
+import ./delivery { on_doorstep_with }
 import ./records { Records }
 import ./routes { Route }
 import ./shift { Order }
@@ -795,4 +796,19 @@ test "order 1 of shift 214 earns par on each column's first tick, and a little l
   game.wait_for_receipt()
   expect game.receipt(["Delivered", "TIP", "Par"]) == ["21 sips", dollars(cents), "$8.19"]
   expect game.screen().contains("With {seconds} s left")
+}
+
+test "one sip is 1 sip on the meter and on the receipt, and none is 0 sips" {
+  (psi, sips, meter) =
+    each((69, "1 sip", " Soda    1 sip  ▄_"), (100, "0 sips", " Soda    0 sips __"))
+  trip = on_doorstep_with(sips: 6, psi, ticks_left: 20 * 40)
+  var game = Game(app: App { job: :practice(:morning), trip, mode: :playing })
+  game.press("\r")
+  game.wait_for_receipt()
+  expect game.receipt(["Delivered", "TIP"]) == [sips, "$1.00"]
+  if psi == 69 {
+    expect game.receipt(["Sprayed", "For the show"]) == ["23 sips", "$0.85"]
+  }
+
+  expect game.screen().lines()[1].starts_with(meter)
 }
