@@ -15,3 +15,12 @@ test "at every reading, the gauge shows red just when the bottle would erupt" {
     expect shot.cell(16 + index, 0).style.color == if index < 10 { :green } else { :red }
   }
 }
+
+test "with any amount of soda, the meter words it as the receipt does, and the bar stays put" {
+  sips = each(0..=24)
+  var frame = Frame.new((60, 2))
+  draw_soda(edit frame, sips, 24 - sips)
+  shot = Screenshot(frame)
+  expect shot.text(7, 1, 9).trim() == sips.with_noun("sip", "sips")
+  expect shot.text(16, 1, 24) == "▄".repeat(sips) + "_".repeat(24 - sips)
+}
