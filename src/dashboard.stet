@@ -48,7 +48,8 @@ fn draw_gauge(edit frame: Frame, reading: Psi) {
 
 fn draw_soda(edit frame: Frame, sips: Sips, sprayed: Sips) {
   number = "{sips}".pad_start(3)
-  frame.put(1, 1, "Soda  {number} sips ", Style { bold: true })
+  noun = if sips == 1 { "sip" } else { "sips" }
+  frame.put(1, 1, "Soda  {number} {noun.pad_end(4)} ", Style { bold: true })
   frame.append("▄".repeat(sips), soda)
   frame.append("_".repeat(sprayed), faint)
   if sprayed > 0 { frame.append(" {sprayed} sprayed", faint) }
