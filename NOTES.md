@@ -1,11 +1,7 @@
 # Notes
 
 ## Open questions about the spec
-- **Should an eruption ever pay more than a safe delivery?** A flat $1.00 for the show would break
-  rule 6: with 20 seconds left, 3 sips earn $0.90 if they don't erupt. So the rule is kept, and the
-  customer makes the tip up only as far as the same bottle would have earned without erupting.
-  That's under $1.00 just for 3 sips with up to 23 seconds left, 6 sips with up to 6, and 9 sips
-  with up to 1. To pay the whole dollar there too, rule 6 needs an exception.
+None.
 
 ## Rules that must always hold
 1. Every sip is accounted for: what I deliver plus what I spray is what I started with.
@@ -20,7 +16,8 @@
 9. A shift's total is exactly the tips of its five receipts, each counted once.
 10. A saved record is never lost or lowered, even if the game is killed.
 11. The lines on a receipt add up to its tip.
-12. Only a bottle that erupts at the door earns anything for the show.
+12. Only a bottle that erupts at the door earns anything for the show, and it never pays more than
+    the same bottle would have without erupting.
 13. No single key, except Ctrl-C, throws away a shift that's under way.
 14. A question that I back out of changes nothing.
 15. Every shift keeps its routes, pars and goal.
