@@ -50,8 +50,8 @@ None.
   speed at which it was caught.
 - A jump counts up to a tenth of a second after the edge of a roof or before a landing.
 - Alt and an arrow counts as that arrow, since it can't be told from a stray Esc just before one.
-- A key that the terminal library doesn't know, such as the keypad's 5 without Num Lock, never reaches
-  the game, so it doesn't count as a key between an arrow's bytes.
+- A key that the terminal library doesn't know, such as the keypad's 5 without Num Lock, never
+  reaches the game, so it doesn't count as a key between an arrow's bytes.
 
 ### Shifts
 - No two shifts are the same. Friends compare totals and records are kept by number, so a number's
