@@ -10,67 +10,56 @@ None.
 3. The gauge doesn't lie about the door: the bottle erupts if it reads in the red, and only then.
 4. An empty bottle gives me no thrust.
 5. Running and hard landings raise the pressure, and standing still lets it settle.
-6. Being quicker, bringing more soda or avoiding an eruption never lowers my tip.
+6. With all else equal, being quicker, bringing more soda or avoiding an eruption never lowers my
+   tip. So the show, which only a bottle that erupts at the door earns, never pays more than the
+   same bottle would have without erupting.
 7. I get one minute, and every route can be delivered in it without an eruption.
-8. Every shift can be won: on each of its routes, the keys can really earn par.
+8. Every shift can be won with the keys, by clean runs whose take-offs are all the same number of
+   columns early, from 0 to 4. On a column's first tick, such a run earns par in 30 to 50 seconds,
+   counting the wait on the doorstep. On its last tick, the tip and the time can be a little over or
+   under, but five such runs still win.
 9. A shift's total is exactly the tips of its five receipts, each counted once.
 10. A saved record is never lost or lowered, even if the game is killed.
 11. The lines on a receipt add up to its tip.
-12. Only a bottle that erupts at the door earns anything for the show, and it never pays more than
-    the same bottle would have without erupting.
-13. No single key, except Ctrl-C, throws away a shift that's under way.
-14. A question that I back out of changes nothing.
-15. Every shift keeps its routes, pars and goal.
-16. Clean runs that all take off on a column's last tick, 0 to 4 columns early, win every shift.
+12. No single key, except Ctrl-C, throws away a shift that's under way, and a question that I back
+    out of changes nothing.
+13. No two shifts are the same, and each keeps its routes, customers, pars and goal from one version
+    to the next, since friends compare totals and records are kept by number.
 
 ## Other rules
-- The clock starts when the player sets off with →, D, Space or Enter. It counts the game's 40 ticks
-  a second, so on a terminal that can't keep up, the whole game slows down with it. The seconds left
-  are rounded up, on the screen and in the tip.
+### A trip
+- The seconds left are rounded up, on the screen and in the tip. A halved tip is rounded down to a
+  cent.
 - When the minute runs out, a courier who is on the doorstep still delivers. Anywhere else the
   bottle is dropped, and all that's in it counts as sprayed.
 - A lighter bottle makes the courier run a little faster and jump a little higher.
 - The gauge starts at 10 psi and stops at 100. The bottle never bursts on the way.
-- Running adds 1.2 psi a second. Standing, even when held up by a wall, takes off 4. A plain
-  jump that ends no lower than it began is a soft landing, and adds nothing.
-- A boost lets out a quarter of the pressure. It pushes up and the way the courier is facing, and
-  can be used in the air, at most once each half second. At 0 psi it does nothing and costs nothing.
-- A boost just before a landing fires at once. If it doesn't stop the fall, the landing ends the
-  push.
-- A BOOST sign doesn't warn of too much pressure. Up to 30 psi over its reading still lands on a
-  roof, but with more, a courier who keeps running can fly into the alley after it.
-- An empty bottle has no pressure, so it can't erupt. It earns no tip.
-- An eruption's loss is rounded up to a whole sip, and the halved tip down to a cent.
-- Rule 6 compares trips that are otherwise the same. The seconds spent waiting for the gauge still
-  cost their cents, so with just a few sips, ringing at once for the show can pay more than waiting.
-- A hard landing adds at least 1 psi, and more the faster it is.
-- A fall into an alley is a hard landing, however low the roof. After 1.5 seconds the courier is
-  back at the start of the roof before that alley, standing still. No soda is lost.
+- A courier who is held up by a wall counts as standing.
+- The faster a hard landing is, the more pressure it adds.
+- A boost can be used in the air. Just before a landing it fires at once, and if it doesn't stop the
+  fall, the landing ends the push.
+- Up to 30 psi over a BOOST sign's reading still lands on a roof. With more, a courier who keeps
+  running can fly into the alley after it, and the sign gives no warning.
+- After 1.5 seconds in an alley, the courier is back at the start of the roof before it, standing
+  still.
 - The courier scrambles onto a ledge that was missed by up to 1.5 pixels, and lands there at the
   speed at which it was caught.
 - A jump counts up to a tenth of a second after the edge of a roof or before a landing.
+
+### Keys
+- D, Space and Enter set off from an order's card, just as → does.
 - Alt and an arrow counts as that arrow, since it can't be told from a stray Esc just before one.
 - A key that the terminal library doesn't know, such as the keypad's 5 without Num Lock, never
   reaches the game, so it doesn't count as a key between an arrow's bytes.
 
 ### Shifts
-- No two shifts are the same. Friends compare totals and records are kept by number, so a number's
-  routes, customers and pars mustn't change from one version to the next.
 - An alley has a sign just when no plain jump can cross it, even a late one with an empty bottle.
   Any other alley is cleared by a running jump with either foot on the roof's last six columns.
-- Par is set by taking off on the first tick in a column. Such a clean run earns par whether its
-  take-offs are all at the last column or all up to four early. It takes 30 to 50 seconds, which
-  includes standing on the doorstep until the gauge is out of the red.
-- A tick later can earn a little less than par, take just over 50 seconds or find a sign yellow. It
-  can also earn a little more, or take just under 30 seconds.
-- Giving up an order drops the bottle, even on the doorstep. It still counts as one of the five, so
-  giving up the fifth ends the shift, which may yet be won.
+- An order that's given up still counts as one of the five, so giving up the fifth ends the shift,
+  which may yet be won.
 - N does nothing between the end of a shift's trip and its receipt, so no receipt is skipped.
-- A shift that's left while it's under way records nothing.
 
 ### Records
-- A record is saved when the trip that earns it ends, before its receipt shows. A shift's tips never
-  count as practice.
 - A finished shift has a best total, even if that's $0.00. A practice tip of $0.00 isn't a record.
 - A game sees another's records when it starts, and whenever it saves.
 - The file isn't made until there's a record to put in it, and its folder is never made. An empty
