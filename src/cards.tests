@@ -112,6 +112,20 @@ test "the receipt for an eruption that's made up to a dollar" {
   ]
 }
 
+test "with no eruption, the customer's remark follows the sips delivered" {
+  (sips, remark) = each(
+    (0, "I don't recall ordering a bottle of air."),
+    (3, "Is this a sample?"),
+    (6, "Is this a sample?"),
+    (9, "Thirsty work, was it?"),
+    (12, "Thirsty work, was it?"),
+    (15, "A bit light, but nice and fizzy."),
+    (18, "Ahh. Now that's a soda!"),
+  )
+
+  expect receipt_card(served_with(sips, psi: 0, seconds: 20))[2] == "\"{remark}\""
+}
+
 test "a receipt's lines add up to its tip, and it has one for the show only if that adds anything" {
   (sips, psi) = (3 * each(0..=8), each(49, 50, 55, 80, 100))
   for seconds in 0..=60 {

@@ -1,3 +1,4 @@
+import ./delivery { on_doorstep_with }
 import ./screenshot { Screenshot }
 
 test "at every reading, the gauge shows red just when the bottle would erupt" {
@@ -23,4 +24,13 @@ test "with any amount of soda, the meter words it as the receipt does, and the b
   shot = Screenshot(frame)
   expect shot.text(7, 1, 9).trim() == sips.with_noun("sip", "sips")
   expect shot.text(16, 1, 24) == "▄".repeat(sips) + "_".repeat(24 - sips)
+}
+
+test "the clock turns red with 10 seconds left" {
+  (seconds, is_red) = each((11, false), (10, true))
+  var frame = Frame.new((18, 1))
+  draw_clock(edit frame, on_doorstep_with(sips: 24, psi: 0, ticks_left: seconds * 40))
+  shot = Screenshot(frame)
+  expect shot.text(8, 0, 9) == "{seconds} s left"
+  for column in 8..17 { expect (shot.cell(column, 0).style.color == :red) == is_red }
 }

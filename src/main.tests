@@ -83,3 +83,9 @@ test "any other value for --shift is refused, before the screen is taken over" {
   expect main() == 2 and Log.lines.any(line => line.contains("--shift"))
   expect Stdout.out.is_empty() and Terminal.mode is :normal
 }
+
+test "an unknown option is refused, before the screen is taken over" {
+  Env.arguments = ["--fizz"]
+  expect main() == 2 and Log.lines.any(line => line.contains("unknown option --fizz"))
+  expect Stdout.out.is_empty() and Terminal.mode is :normal
+}

@@ -812,3 +812,81 @@ test "one sip is 1 sip on the meter and on the receipt, and none is 0 sips" {
 
   expect game.screen().lines()[1].starts_with(meter)
 }
+
+// Returns how many ticks that took.
+fn Game.skip_to_landing(edit self) -> Int {
+  var ticks = 0
+  while not @app.trip.courier.is_on_ground {
+    @skip(1)
+    ticks += 1
+  }
+
+  ticks
+}
+
+test "pressing jump twice on the way down neither slows the fall nor gives another jump" {
+  var game = Game()
+  game.press("ds ")
+  game.skip(18)
+  var one_press = Game(app: game.app)
+  game.press(" ")
+  game.skip(2)
+  expect game.app.trip.courier.upward_speed < 0 and game.app.trip.courier.altitude() == 20 + 5
+
+  game.press(" ")
+  one_press.skip(2)
+  for ticks in 21..=60 {
+    game.skip(1)
+    one_press.skip(1)
+    expect game.app.trip.courier.y == one_press.app.trip.courier.y
+    expect game.app.trip.courier.is_on_ground == (ticks >= 29)
+  }
+}
+
+test "a boost goes the way that the courier has only just turned" {
+  var game = Game()
+  game.press("d")
+  game.skip(60)
+  expect game.app.trip.courier.column() == 46
+  game.press("ab")
+  expect game.skip_to_landing() == 34
+  expect game.app.trip.courier.column() == 28 and game.screen().contains("21 sips")
+}
+
+test "on the doorstep, the map has the courier next to the door" {
+  var game = Game()
+  game.run_to_door()
+  expect game.screen().lines()[1].trim_end().ends_with(" " + "─".repeat(14) + "@⌂")
+}
+
+test "a ^ on the picture's top row marks a courier who has flown out of it" {
+  var game = Game()
+  game.press("nnd")
+  while game.app.trip.bottle.gauge() < 50 {
+    game.press(if game.app.trip.courier.facing is :left { "d" } else { "a" })
+    game.skip(20)
+  }
+
+  game.press("ds")
+  expect game.app.trip.bottle.gauge() == 50 and not game.screen().contains("^")
+
+  // Once the camera is as high as it goes, the picture's top pixel is 43 above the street.
+  game.press("b")
+  var ticks_marked = 0
+  while not game.app.trip.courier.is_on_ground {
+    game.skip(1)
+    (screen, is_out) = (game.screen(), game.app.trip.courier.altitude() >= 43)
+    expect screen.count("^") == if is_out { 1 } else { 0 }
+    expect screen.lines()[2].contains("^") == is_out
+    if is_out { ticks_marked += 1 }
+  }
+
+  expect ticks_marked > 0 and not game.screen().contains("^")
+}
+
+test "Down stops the courier in its other form and with Alt, but not with Shift or Ctrl" {
+  (keys, is_stopped) =
+    each(("\x1bOB", true), ("\x1b[1;3B", true), ("\x1b[1;2B", false), ("\x1b[1;5B", false))
+  var game = Game.running_with([keys], 0ms)
+  expect game.app.trip.courier.is_running != is_stopped and game.screen().contains("24 sips")
+}

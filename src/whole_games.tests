@@ -63,6 +63,16 @@ fn run_to_bell(game: HostProcess, take place: Town, seconds: Int = 60, psi: Int 
   game.resize(80, 24)
 }
 
+test "--help names both options, and doesn't take over the screen" with scenarios {
+  run_as_written()
+  on_machine(() => {
+    game = open_game("--help")
+    output = game.terminal_output()
+    expect game.exit_code() == 0 and not output.contains("\x1b")
+    expect output.contains("--shift N") and output.contains("--records FILE")
+  })
+}
+
 test "two games on one file keep each other's records, though both are killed" with scenarios {
   run_as_written()
   on_machine(() => {
@@ -158,6 +168,20 @@ test "a file that holds hello is left alone, and the game plays on" with scenari
     expect screen(game).contains("Records aren't being saved.")
     game.type_text("q")
     expect game.wait_for_exit(1s) == 0 and read_file("greeting") == "hello"
+  })
+}
+
+test "a practice tip of nothing doesn't make a records file" with scenarios {
+  run_as_written()
+  on_machine(() => {
+    game = open_game()
+    game.resize(2, 2)
+    press(game, "ds", 62s)
+    game.resize(80, 24)
+    wait(100ms)
+    expect_on_screen(game, ["TIME'S UP", "TIP..................................$0.00"])
+    game.type_text("q")
+    expect game.wait_for_exit(1s) == 0 and read_file(home_file) is none
   })
 }
 
