@@ -1,7 +1,8 @@
 // The program's state: which order is being played, and the records so far. This module knows
 // nothing about the screen or the keys.
 import ./bookings { Booking }
-import ./delivery { Delivery, Receipt, is_hard_landing, ticks_per_second }
+import ./delivery { Delivery, Receipt, is_hard_landing }
+import ./ending { Ending }
 import ./records { Records }
 import ./routes { Route }
 import ./shift { Shift }
@@ -30,9 +31,6 @@ pub type Mode = briefing | playing | paused | summary
 // The ways out that would throw a shift away.
 pub type Exit = quit | restart | new_shift
 
-// The receipt waits for this long, while the bottle is opened or dropped.
-const ending_ticks = ticks_per_second * 3 / 2
-
 pub data App {
   job: Job,
   trip: Delivery,
@@ -44,8 +42,7 @@ pub data App {
   is_save_due: Bool = false,
   save_problem: Text? = none,
   splashes: Splashes = Splashes.new(),
-  has_spilled: Bool = false,
-  ending_ticks_left: Size = ending_ticks,
+  ending: Ending = Ending.new(had_soda: true),
 }
 
 pub fn App.new(take job: Job = :practice(:morning)) -> App {
@@ -130,7 +127,7 @@ pub fn App.move_on(edit self) {
 }
 
 fn App.give_up(edit self) {
-  @has_spilled = @trip.bottle.sips > 0
+  @ending = Ending.new(had_soda: @trip.bottle.sips > 0)
   @trip.give_up()
   @mode = :playing
   @note_result()
@@ -186,11 +183,11 @@ pub fn App.note_result(edit self) {
 pub fn App.is_racing(self) -> Bool { @mode is :playing and not @trip.is_over() }
 
 pub fn App.shown_receipt(self) -> Receipt? {
-  if @ending_ticks_left == 0 { @trip.receipt() } else { none }
+  if @ending.is_over() { @trip.receipt() } else { none }
 }
 
 pub fn App.is_moving(self) -> Bool {
-  @mode is :playing | :summary and (@ending_ticks_left > 0 or not @splashes.drops.is_empty())
+  @mode is :playing | :summary and (not @ending.is_over() or not @splashes.drops.is_empty())
 }
 
 pub fn App.tick(edit self) {
@@ -199,26 +196,14 @@ pub fn App.tick(edit self) {
   claim if not (old @trip).is_over() { @has_noted_result() }
 
   @splashes.tick()
-  if @trip.is_over() { return @play_ending() }
+  if @trip.is_over() { return @ending.tick(@trip, edit @splashes) }
 
   had_soda = @trip.bottle.sips > 0
   if @trip.tick() is some(:landed(speed)) and is_hard_landing(speed, @trip.courier.altitude()) {
     @splashes.puff(@trip.courier, speed)
   }
 
-  @has_spilled = had_soda and @trip.stage is :dropped
+  if @trip.is_over() { @ending = Ending.new(had_soda) }
   if @trip.is_cap_loose() { @splashes.jet(@trip.courier) }
   @note_result()
-}
-
-fn App.play_ending(edit self) {
-  if @ending_ticks_left == 0 { return }
-  @ending_ticks_left -= 1
-
-  (runner, gauge) = (@trip.courier, @trip.bottle.gauge())
-  if @trip.stage is :dropped {
-    if @has_spilled { @splashes.fountain(runner.column(), runner.altitude(), 0) }
-  } else if @trip.bottle.open().has_erupted {
-    @splashes.fountain(@trip.town.door(), runner.altitude() + 4, gauge)
-  }
 }

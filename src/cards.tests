@@ -1,4 +1,5 @@
 import ./delivery { Delivery, on_doorstep_with, served_with }
+import ./ending { played_ending }
 import ./town { Plan, Town }
 
 // The trip starts on the doorstep, so the bell can be rung at any time.
@@ -12,7 +13,7 @@ fn card(state: App) -> List<Text> {
 }
 
 fn receipt_card(trip: Delivery) -> List<Text> {
-  var state = App { job: :practice(:morning), trip, mode: :playing, ending_ticks_left: 0 }
+  var state = App { job: :practice(:morning), trip, mode: :playing, ending: played_ending() }
   state.note_result()
   card(state)
 }
@@ -179,7 +180,7 @@ test "a bottle that's dropped in the red earns nothing for the show" {
     wait(edit trip, 1)
   }
 
-  var state = App { job: :shift(Shift.new(7)), trip, mode: :playing, ending_ticks_left: 0 }
+  var state = App { job: :shift(Shift.new(7)), trip, mode: :playing, ending: played_ending() }
   if each(true, false) { state.job = :practice(:morning) }
   expect card(state)[3..6] == [
     "Delivered...........................0 sips",
@@ -205,7 +206,7 @@ test "with every line that it can have, each of a shift's cards fits 80 by 24" {
     shift = shift.after(trip.receipt() else panic("it didn't ring"))
   }
 
-  var state = App { job: :shift(shift), trip, ending_ticks_left: 0, save_problem: "it's full" }
+  var state = App { job: :shift(shift), trip, ending: played_ending(), save_problem: "it's full" }
   state.note_result()
   state.mode = each(:playing, :summary, :briefing)
   if state.mode is :briefing { state.restart() }

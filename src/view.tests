@@ -738,7 +738,7 @@ test "whatever is pressed while a question waits, backing out of it changes noth
   game.press(each("p", "P"))
   after = game.app
   expect game.progress() == (before.job, before.trip, before.mode) and after.question is none
-  expect after.ending_ticks_left == before.ending_ticks_left and after.records == before.records
+  expect after.ending == before.ending and after.records == before.records
   expect after.splashes.drops == before.splashes.drops and not game.session.has_quit()
 }
 
