@@ -5,7 +5,7 @@ import ./delivery { Delivery, Receipt, is_hard_landing }
 import ./ending { Ending }
 import ./records { Records }
 import ./routes { Route }
-import ./shift { Shift }
+import ./shift { Shift, last_number }
 import ./splashes { Splashes }
 import ./town { Town }
 
@@ -28,15 +28,16 @@ fn Job.town(self) -> Town {
 // The clock only runs while `playing`. Only a shift has a summary.
 pub type Mode = briefing | playing | paused | summary
 
-// The ways out that would throw a shift away.
-pub type Exit = quit | restart | new_shift
+// What Q, R and T are for. Each of them throws away a shift that's under way.
+pub type Request = quit | restart | new_shift
 
 pub data App {
   job: Job,
   trip: Delivery,
   mode: Mode = :briefing,
   // What the player is being asked about. Everything else waits as it is for the answer.
-  question: Exit? = none,
+  question: Request? = none,
+  has_quit: Bool = false,
   records: Records = Records.new(),
   // These say that the records have to be saved now, and why that failed the last time.
   is_save_due: Bool = false,
@@ -49,7 +50,7 @@ pub fn App.new(take job: Job = :practice(:morning)) -> App {
   App { trip: Delivery.new(job.town()), job }
 }
 
-pub fn App.take_order(edit self, take job: Job) {
+fn App.take_order(edit self, take job: Job) {
   // Every try gets a full bottle and a full minute, which hasn't started yet.
   claim @trip.bottle.sips == 24 and @trip.ticks_left == 60 * 40 and @mode is :briefing
   claim @job == job and @trip.receipt() is none
@@ -63,28 +64,67 @@ pub fn App.take_order(edit self, take job: Job) {
   }
 }
 
-// A shift's order gets one try, so there it's the whole shift that starts again.
-pub fn App.restart(edit self) {
-  claim identical(@records, old @records)
-  claim if old @job is :shift(was) {
-    if (old self).is_racing() {
-      identical(self, old self)
-    } else {
-      @job is :shift(now) and now.orders == was.orders and now.receipts(@trip.receipt()).is_empty()
-    }
+pub fn App.set_off(edit self) {
+  if @mode is not :briefing { return }
+  @mode = :playing
+  @trip.run(:right)
+}
+
+pub fn App.pause(edit self) {
+  if @is_racing() { @mode = :paused }
+}
+
+pub fn App.carry_on(edit self) {
+  if @mode is :paused { @mode = :playing }
+}
+
+// Does what the player wants, or asks first if that would throw a shift away.
+pub fn App.request(edit self, request: Request) {
+  claim if @job is :shift(_) and (old self).is_racing() and request is not :quit {
+    identical(self, old self)
   }
 
-  if not @can_restart() { return }
+  if not @allows(request) { return }
+  if @is_shift_under_way() { @question = request } else { @grant(request) }
+}
+
+fn App.allows(self, request: Request) -> Bool {
+  match request {
+    :quit => true
+    :restart => @job is :practice(_) or not @is_racing()
+    :new_shift => not @is_racing()
+  }
+}
+
+pub fn App.go_ahead(edit self) {
+  if @question is some(request) { @grant(request) }
+}
+
+pub fn App.go_back(edit self) { @question = none }
+
+fn App.grant(edit self, request: Request) {
+  match request {
+    :quit => @has_quit = true
+    :restart => @restart()
+    :new_shift => @take_order(:shift(Shift.new(1 + Random.below(last_number))))
+  }
+}
+
+// A shift's order gets one try, so there it's the whole shift that starts again.
+fn App.restart(edit self) {
+  claim identical(@records, old @records)
+  claim if old @job is :shift(was) {
+    @job is :shift(now) and now.orders == was.orders and now.receipts(@trip.receipt()).is_empty()
+  }
+
   match @job {
     :practice(route) => @take_order(:practice(route))
     :shift(shift) => @take_order(:shift(shift.restarted()))
   }
 }
 
-pub fn App.can_restart(self) -> Bool { @job is :practice(_) or not @is_racing() }
-
 // That's from setting off on its first order until its fifth trip ends.
-pub fn App.is_shift_under_way(self) -> Bool {
+fn App.is_shift_under_way(self) -> Bool {
   :shift(shift) = @job else return false
   has_begun = not shift.earlier.is_empty() or @mode is not :briefing
   has_ended = shift.is_on_last_order() and @trip.is_over()

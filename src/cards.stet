@@ -1,7 +1,7 @@
 // The cards that lie over the picture: the order, the pause, the receipt, a shift's summary, and
 // the question before a shift is thrown away.
 import extra/tui { Frame, Style }
-import ./app { App, Exit }
+import ./app { App, Request }
 import ./art
 import ./bookings { Booking }
 import ./bottle { Serving, eruption_psi, full_sips, sips_per_blast }
@@ -35,8 +35,8 @@ pub fn draw(edit frame: Frame, state: App) {
 
 // Returns the title and the lines of the card that's showing.
 fn words(state: App) -> (Text, List<Text>)? {
-  if state.question is some(exit) {
-    return (question_title(exit), ["This shift will be lost.", "", "Y goes ahead. P goes back."])
+  if state.question is some(request) {
+    return (question_title(request), ["This shift will be lost.", "", "Y goes ahead. P goes back."])
   }
 
   match (state.mode, state.job) {
@@ -52,7 +52,7 @@ fn words(state: App) -> (Text, List<Text>)? {
   }
 }
 
-table question_title(exit: Exit) -> Str {
+table question_title(request: Request) -> Str {
   :quit      => "QUIT?"
   :restart   => "START THE SHIFT AGAIN?"
   :new_shift => "TAKE A NEW SHIFT?"

@@ -209,7 +209,7 @@ test "with every line that it can have, each of a shift's cards fits 80 by 24" {
   var state = App { job: :shift(shift), trip, ending: played_ending(), save_problem: "it's full" }
   state.note_result()
   state.mode = each(:playing, :summary, :briefing)
-  if state.mode is :briefing { state.restart() }
+  if state.mode is :briefing { state.request(:restart) }
 
   (title, lines) = words(state) else panic("there's no card")
   expect lines.all(line => line.size <= 42)

@@ -1,12 +1,11 @@
 // What the screen shows, and what each key does.
 import extra/term_ui as ui
-import ./app { App, Exit }
+import ./app { App }
 import ./arrows { Arrow }
 import ./cards
 import ./dashboard
 import ./delivery { Delivery, ticks_per_second }
 import ./scene
-import ./shift { Shift, last_number }
 
 const tick = 1s / ticks_per_second
 
@@ -20,8 +19,16 @@ pub fn show(edit app: App) {
   dashboard.show_advice(app)
 
   arrow = arrows.pressed()
-  if app.question is some(exit) { return take_answer(edit app, exit) }
+  if app.question is none { play(edit app, arrow) } else { take_answer(edit app) }
+  if app.has_quit { ui.quit() }
+}
 
+fn take_answer(edit app: App) {
+  if is_letter_pressed('y') { app.go_ahead() }
+  if is_letter_pressed('p') { app.go_back() }
+}
+
+fn play(edit app: App, arrow: Arrow?) {
   if app.is_moving() and ui.every("tick", tick) { app.tick() }
   if app.is_racing() { steer(edit app.trip, arrow) }
   if app.is_racing() and ui.is_pressed(:enter) { app.ring_bell() }
@@ -31,35 +38,17 @@ pub fn show(edit app: App) {
 fn handle_menu_keys(edit app: App, arrow: Arrow?) {
   match app.mode {
     :briefing => if is_right_pressed(arrow) or ui.is_pressed(:enter) or ui.is_pressed(:char(' ')) {
-      app.mode = :playing
-      app.trip.run(:right)
+      app.set_off()
     }
-    :playing => if app.is_racing() and is_letter_pressed('p') { app.mode = :paused }
-    :paused => if is_letter_pressed('p') { app.mode = :playing }
+    :playing => if is_letter_pressed('p') { app.pause() }
+    :paused => if is_letter_pressed('p') { app.carry_on() }
     :summary => {}
   }
 
-  if app.can_restart() and is_letter_pressed('r') { ask_or_leave(edit app, :restart) }
+  if is_letter_pressed('r') { app.request(:restart) }
   if is_letter_pressed('n') { app.move_on() }
-  if not app.is_racing() and is_letter_pressed('t') { ask_or_leave(edit app, :new_shift) }
-  if is_letter_pressed('q') { ask_or_leave(edit app, :quit) }
-}
-
-fn ask_or_leave(edit app: App, exit: Exit) {
-  if app.is_shift_under_way() { app.question = exit } else { leave(edit app, exit) }
-}
-
-fn take_answer(edit app: App, exit: Exit) {
-  if is_letter_pressed('y') { leave(edit app, exit) }
-  if is_letter_pressed('p') { app.question = none }
-}
-
-fn leave(edit app: App, exit: Exit) {
-  match exit {
-    :quit => ui.quit()
-    :restart => app.restart()
-    :new_shift => app.take_order(:shift(Shift.new(1 + Random.below(last_number))))
-  }
+  if is_letter_pressed('t') { app.request(:new_shift) }
+  if is_letter_pressed('q') { app.request(:quit) }
 }
 
 // A terminal doesn't say when a key is released, so a run goes on until it's stopped.

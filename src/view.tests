@@ -4,7 +4,7 @@ import ./autopilot { Autopilot }
 import ./delivery { on_doorstep_with }
 import ./records { Records }
 import ./routes { Route }
-import ./shift { Order }
+import ./shift { Order, Shift }
 import ./tip { dollars }
 import ./town { Plan, Town }
 
