@@ -35,20 +35,17 @@ pub fn draw(edit frame: Frame, state: App) {
 
 // Returns the title and the lines of the card that's showing.
 fn words(state: App) -> (Text, List<Text>)? {
-  if state.question is some(request) {
-    return (question_title(request), ["This shift will be lost.", "", "Y goes ahead. P goes back."])
-  }
-
-  match (state.mode, state.job) {
-    (:briefing, :practice(route)) => (game_title, practice_lines(route, state.records))
-    (:briefing, :shift(shift)) =>
-      ("{game_title}: SHIFT {shift.number}", shift_lines(shift, state.records))
-    (:paused, _) => ("PAUSED", ["The clock and the gauge are waiting."])
-    (:summary, :shift(shift)) => summary(shift, try state.shown_receipt(), state.records)
-    (:playing | :summary, _) => {
-      receipt = try state.shown_receipt()
-      (verdict(state, receipt), receipt_lines(state, receipt))
+  match state.screen {
+    :briefing => match state.job {
+      :practice(route) => (game_title, practice_lines(route, state.records))
+      :shift(shift) => ("{game_title}: SHIFT {shift.number}", shift_lines(shift, state.records))
     }
+    :racing | :ending(_, _) => none
+    :paused => ("PAUSED", ["The clock and the gauge are waiting."])
+    :receipt(receipt) => (verdict(state, receipt), receipt_lines(state, receipt))
+    :summary(shift, last) => summary(shift, last, state.records)
+    :question(request, _) =>
+      (question_title(request), ["This shift will be lost.", "", "Y goes ahead. P goes back."])
   }
 }
 

@@ -1,5 +1,5 @@
+import ./app { Job, app_on_receipt }
 import ./delivery { Delivery, on_doorstep_with, served_with }
-import ./ending { played_ending }
 import ./town { Plan, Town }
 
 // The trip starts on the doorstep, so the bell can be rung at any time.
@@ -12,11 +12,7 @@ fn card(state: App) -> List<Text> {
   frame.text().lines().map(line => Text(line.trim())).filter(line => not line.is_empty())
 }
 
-fn receipt_card(trip: Delivery) -> List<Text> {
-  var state = App { job: :practice(:morning), trip, mode: :playing, ending: played_ending() }
-  state.note_result()
-  card(state)
-}
+fn receipt_card(trip: Delivery) -> List<Text> { card(app_on_receipt(:practice(:morning), trip)) }
 
 // Reads the amount on the line that starts with `name`, without the help of `dollars`.
 fn cents_on(lines: [Text], name: Str) -> Int? {
@@ -180,9 +176,8 @@ test "a bottle that's dropped in the red earns nothing for the show" {
     wait(edit trip, 1)
   }
 
-  var state = App { job: :shift(Shift.new(7)), trip, mode: :playing, ending: played_ending() }
-  if each(true, false) { state.job = :practice(:morning) }
-  expect card(state)[3..6] == [
+  job: Job = each(:shift(Shift.new(7)), :practice(:morning))
+  expect card(app_on_receipt(job, trip))[3..6] == [
     "Delivered...........................0 sips",
     "Sprayed............................24 sips",
     "TIP..................................$0.00",
@@ -206,10 +201,13 @@ test "with every line that it can have, each of a shift's cards fits 80 by 24" {
     shift = shift.after(trip.receipt() else panic("it didn't ring"))
   }
 
-  var state = App { job: :shift(shift), trip, ending: played_ending(), save_problem: "it's full" }
-  state.note_result()
-  state.mode = each(:playing, :summary, :briefing)
-  if state.mode is :briefing { state.request(:restart) }
+  var state = app_on_receipt(:shift(shift), trip)
+  state.save_problem = "it's full"
+  match each("receipt", "summary", "order") {
+    "summary" => state.move_on()
+    "order" => state.request(:restart)
+    else => {}
+  }
 
   (title, lines) = words(state) else panic("there's no card")
   expect lines.all(line => line.size <= 42)

@@ -4,7 +4,6 @@ import extra/tui { Frame, Style }
 import ./app { App }
 import ./bottle { Psi, Sips, eruption_psi, is_in_the_red, max_psi }
 import ./delivery { Delivery }
-import ./shift { Shift }
 
 const psi_per_cell = 5
 const hurry_seconds = 10
@@ -68,36 +67,26 @@ fn draw_map(edit frame: Frame, trip: Delivery) {
   frame.append("⌂", plain)
 }
 
-pub fn show_advice(state: App) {
-  advice = match state.job {
-    :practice(_) => practice_advice(state)
-    :shift(shift) => shift_advice(state, shift)
-  }
+pub fn show_advice(state: App) { ui.label(advice(state), align: :center) }
 
-  ui.label(advice, align: :center)
-}
-
-fn practice_advice(state: App) -> Text {
-  match state.mode {
-    :briefing => "→ set off   ↓ stop   Space jump   B boost   N next order   T shift   Q quit"
-    :paused => "P carry on   R start again   N next order   T take a shift   Q quit"
-    :playing if state.is_racing() => advice_on_the_way(state.trip, "P pause   R restart   Q quit")
-    :playing | :summary => "R try again   N next order   T take a shift   Q quit"
-  }
-}
-
-fn shift_advice(state: App, shift: Shift) -> Text {
-  if state.question is not none { return "Y go ahead and lose the shift   P go back" }
-
-  leaving = "R restart shift   T new shift   Q quit"
-  match state.mode {
-    :briefing => "→ set off  ↓ stop  Space jump  B boost  R restart shift  T new shift  Q quit"
-    :paused => "P carry on   N give up this order   {leaving}"
-    :playing if state.is_racing() => advice_on_the_way(state.trip, "P pause   Q quit")
-    :playing if state.shown_receipt() is none => leaving
-    :playing if shift.is_on_last_order() => "N summary   {leaving}"
-    :playing => "N next order   {leaving}"
-    :summary => "N back to practice   {leaving}"
+fn advice(state: App) -> Text {
+  shift_keys = "R restart shift   T new shift   Q quit"
+  match (state.screen, state.job) {
+    (:briefing, :practice(_)) =>
+      "→ set off   ↓ stop   Space jump   B boost   N next order   T shift   Q quit"
+    (:briefing, :shift(_)) =>
+      "→ set off  ↓ stop  Space jump  B boost  R restart shift  T new shift  Q quit"
+    (:racing, :practice(_)) => advice_on_the_way(state.trip, "P pause   R restart   Q quit")
+    (:racing, :shift(_)) => advice_on_the_way(state.trip, "P pause   Q quit")
+    (:paused, :practice(_)) => "P carry on   R start again   N next order   T take a shift   Q quit"
+    (:paused, :shift(_)) => "P carry on   N give up this order   {shift_keys}"
+    (:ending(_, _) | :receipt(_), :practice(_)) =>
+      "R try again   N next order   T take a shift   Q quit"
+    (:ending(_, _), :shift(_)) => shift_keys
+    (:receipt(_), :shift(shift)) if shift.is_on_last_order() => "N summary   {shift_keys}"
+    (:receipt(_), :shift(_)) => "N next order   {shift_keys}"
+    (:summary(_, _), _) => "N back to practice   {shift_keys}"
+    (:question(_, _), _) => "Y go ahead and lose the shift   P go back"
   }
 }
 

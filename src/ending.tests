@@ -1,7 +1,5 @@
 import ./delivery { on_doorstep_with }
 
-pub fn played_ending() -> Ending { Ending { had_soda: true, ticks_left: 0 } }
-
 test "a dropped bottle sprays for a second and a half, unless it was empty" {
   sips = each(0, 3)
   var trip = on_doorstep_with(sips, psi: 0, ticks_left: 40)

@@ -2,6 +2,7 @@
 import sockets { FakeSignals }
 import system { FakeDisk, FakeEnv, FakeLog, FakeStdin, FakeStdout }
 import unix { FakeTerminal }
+import ./app { racing_app }
 import ./delivery { on_doorstep_with }
 
 with Env = FakeEnv.new(),
@@ -57,7 +58,7 @@ test "the next run shows the dollar for an eruption at the end of the minute as 
     with Fs, Disk, FileInfo, FileControl = FakeDisk.new() {
   run_as_written()
   trip = on_doorstep_with(sips: 21, psi: 60, ticks_left: 1)
-  var earlier = App { job: :practice(:morning), trip, mode: :playing }
+  var earlier = racing_app(:practice(:morning), trip)
   earlier.tick()
   expect earlier.trip.receipt()?.for_the_show == 60 and earlier.is_save_due
   sync_records(edit earlier, "records")

@@ -1,6 +1,7 @@
 // These tests find things on the screen by their color, starting from the courier, so they share
 // none of the camera's arithmetic.
 import extra/tui { Color }
+import ./app { Job, racing_app }
 import ./autopilot { Autopilot }
 import ./routes { Route }
 import ./screenshot { Screenshot }
@@ -16,7 +17,7 @@ const black: Color = :numbered(16)
 type Sight { shot: Screenshot, zoom: Int, x: Int, y: Int }
 
 fn look(route: Route, trip: Delivery, zoom: Int = 1) -> Sight {
-  look_at(App { job: :practice(route), trip }, zoom)
+  look_at(racing_app(:practice(route), trip), zoom)
 }
 
 fn look_at(state: App, zoom: Int = 1) -> Sight {
@@ -155,11 +156,12 @@ test "the roofs and chimneys are drawn just where the courier can stand" {
 test "a shift's order is drawn at its own time of day, with a green sign just at each boost" {
   shift = Shift.new(42)
   order = shift.orders[each(0..5)]
-  var state = App.new(:shift(Shift.of(42, List.filled(5, order))))
+  job: Job = :shift(Shift.of(42, List.filled(5, order)))
+  var trip = Delivery.new(order.town)
   buildings = order.town.buildings
   for index in 1..buildings.size {
-    play_until(edit state.trip, buildings[index - 1].right - 1)
-    (sight, boost) = (look_at(state), buildings[index].boost)
+    play_until(edit trip, buildings[index - 1].right - 1)
+    (sight, boost) = (look_at(racing_app(job, trip)), buildings[index].boost)
     expect sight.sign() == boost.map(reading => (" BOOST {reading} psi ", green))
     expect (sight.roof(0) == orange) == (boost is not none)
     expect sight.roof(-10) == :numbered(art.palette(order.booking.time_of_day).roof)

@@ -1,7 +1,7 @@
 // A Session runs the view with no terminal.
-import ./app { Job, Mode }
+import ./app { Job, Screen, racing_app }
 import ./autopilot { Autopilot }
-import ./delivery { on_doorstep_with }
+import ./delivery { Delivery, on_doorstep_with }
 import ./records { Records }
 import ./routes { Route }
 import ./shift { Order, Shift }
@@ -73,19 +73,20 @@ test "the meters show the gauge, the soda, the clock and the way to go" {
   expect game.screen().contains("59 s left")
 }
 
-// Types the autopilot's moves until it stands on the doorstep. Only the ticks are skipped, since
-// drawing each of them would be slow.
-fn Game.run_to_door(edit self) {
-  while not @app.trip.is_on_doorstep() {
-    match Autopilot { lead: 1 }.choose(@app.trip) {
-      :run => @press(right)
-      :jump => @press(" ")
-      :boost => @press("b")
-      :ring | :wait => {}
-    }
-
-    _ = @app.trip.tick()
+// Types the autopilot's move. The tick that follows is skipped, since drawing each would be slow.
+fn Game.follow_autopilot(edit self) {
+  match Autopilot { lead: 1 }.choose(@app.trip) {
+    :run => @press(right)
+    :jump => @press(" ")
+    :boost => @press("b")
+    :ring | :wait => {}
   }
+
+  @skip(1)
+}
+
+fn Game.run_to_door(edit self) {
+  while not @app.trip.is_on_doorstep() { @follow_autopilot() }
 }
 
 test "on the doorstep, the warning lasts just as long as the gauge reads 50 or more" {
@@ -110,7 +111,7 @@ test "the clock waits for the player to set off" {
   game.wait(1s)
   expect game.screen().contains("Order 1 of 3") and game.app.trip == App.new().trip
   game.press(each(right, "\r", " "))
-  expect game.app.is_racing() and not game.screen().contains("Order 1")
+  expect game.app.screen is :racing and not game.screen().contains("Order 1")
 }
 
 test "a key that's held down neither hurries the clock nor holds it up" {
@@ -186,7 +187,7 @@ test "a courier who runs out of time gets a receipt for nothing" {
 test "n does nothing in the middle of a trip" {
   var game = Game()
   game.press("dn")
-  expect game.app.is_racing() and game.app.job is :practice(:morning)
+  expect game.app.screen is :racing and game.app.job is :practice(:morning)
 }
 
 test "a boost leaves a trail of soda, which falls away" {
@@ -235,7 +236,7 @@ fn Game.shift(self) -> Shift {
   shift
 }
 
-fn Game.progress(self) -> (Job, Delivery, Mode) { (@app.job, @app.trip, @app.mode) }
+fn Game.progress(self) -> (Job, Delivery, Screen) { (@app.job, @app.trip, @app.screen) }
 fn Game.bottom_line(edit self) -> Text { @screen().lines()[23].trim() }
 
 // These ticks aren't drawn either.
@@ -342,13 +343,13 @@ test "at any other time, R and then Y starts the whole shift again" {
 test "T takes a shift by chance, unless the clock is running" {
   var game = Game()
   game.press("dt")
-  expect game.app.is_racing() and game.app.job is :practice(_)
+  expect game.app.screen is :racing and game.app.job is :practice(_)
 
   game.press(each("p", "r"))
   var numbers = Set<Int>()
   for _ in 0..4 {
     game.press("t")
-    expect game.screen().contains("SHIFT {game.shift().number}") and game.app.mode is :briefing
+    expect game.screen().contains("SHIFT {game.shift().number}") and game.app.screen is :briefing
     numbers.add(game.shift().number)
   }
 
@@ -426,11 +427,11 @@ fn Game.ring_with(edit self, sips: Int, psi: Int, seconds: Int) {
   }
 
   while @app.trip.seconds_left() > seconds or @app.trip.bottle.gauge() < psi {
-    if @app.trip.bottle.gauge() < psi { @app.trip.run(:left) }
+    if @app.trip.bottle.gauge() < psi { @app.steer(:run(:left)) }
     @skip(1)
-    if @app.trip.courier.is_running { @app.trip.run(:right) }
+    if @app.trip.courier.is_running { @app.steer(:run(:right)) }
     @skip(1)
-    @app.trip.stop()
+    @app.steer(:stop)
   }
 
   @press("\r")
@@ -548,7 +549,7 @@ test "whatever keys are pressed, a shift's total is the tips of its trips" (step
   keys = ["d", "\r", "n", "d", "\r", "n", "p", "b", "\r", "n", "s", "ry"]
   for (choice, ticks) in steps {
     key = keys[choice % keys.size]
-    if key == "ry" and not game.app.is_racing() { tips.clear() }
+    if key == "ry" and game.app.screen is not :racing { tips.clear() }
     game.press(key)
     if game.app.job is :practice(_) { break }
     if game.app.is_moving() { game.skip(Int(ticks) + 60) }
@@ -559,11 +560,10 @@ test "whatever keys are pressed, a shift's total is the tips of its trips" (step
     expect game.app.records.best_total(9) == best
 
     total = dollars(tips.sum())
-    match game.app.mode {
+    match game.app.screen {
       :briefing => expect game.receipt(["Total so far"]) == [total]
-      :summary => expect tips.size == 5 and game.screen().contains("{total}  $25.11")
-      :playing if was_over => expect game.receipt(["Shift total"]) == [total]
-      :playing | :paused => {}
+      :summary(_, _) => expect tips.size == 5 and game.screen().contains("{total}  $25.11")
+      else => if was_over { expect game.receipt(["Shift total"]) == [total] }
     }
   }
 }
@@ -579,7 +579,7 @@ test "Q in the middle of a jump on order 5 asks first, and P goes on with the ju
 
   expect game.receipt(["Total so far"]) == ["$19.98"]
   game.press("d")
-  while game.app.trip.courier.is_on_ground { Autopilot { lead: 1 }.play_tick(edit game.app.trip) }
+  while game.app.trip.courier.is_on_ground { game.follow_autopilot() }
 
   game.wait(200ms)
   (before, picture) = (game.progress(), game.screen())
@@ -619,7 +619,7 @@ test "R and T ask from a receipt, a card or a pause, and Y goes ahead" {
   running = game.screen()
   for key in ["r", "t", "y"] {
     game.press(key)
-    expect game.screen() == running and game.app.is_racing()
+    expect game.screen() == running and game.app.screen is :racing
   }
 
   game.press("pr")
@@ -694,8 +694,8 @@ test "no key but Ctrl-C throws away a shift that's under way, even if it's held 
 
     // The order in hand doesn't start again either.
     expect game.shift().earlier.size >= order
-      or game.app.mode is not :briefing
-      or before.app.mode is :briefing
+      or game.app.screen is not :briefing
+      or before.app.screen is :briefing
   }
 }
 
@@ -737,8 +737,8 @@ test "whatever is pressed while a question waits, backing out of it changes noth
 
   game.press(each("p", "P"))
   after = game.app
-  expect game.progress() == (before.job, before.trip, before.mode) and after.question is none
-  expect after.ending == before.ending and after.records == before.records
+  expect game.progress() == (before.job, before.trip, before.screen)
+  expect after.records == before.records
   expect after.splashes.drops == before.splashes.drops and not game.session.has_quit()
 }
 
@@ -802,7 +802,7 @@ test "one sip is 1 sip on the meter and on the receipt, and none is 0 sips" {
   (psi, sips, meter) =
     each((69, "1 sip", " Soda    1 sip  ▄_"), (100, "0 sips", " Soda    0 sips __"))
   trip = on_doorstep_with(sips: 6, psi, ticks_left: 20 * 40)
-  var game = Game(app: App { job: :practice(:morning), trip, mode: :playing })
+  var game = Game(app: racing_app(:practice(:morning), trip))
   game.press("\r")
   game.wait_for_receipt()
   expect game.receipt(["Delivered", "TIP"]) == [sips, "$1.00"]
