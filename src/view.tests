@@ -1,38 +1,10 @@
-// A Session runs the view with no terminal.
-import ./app { Job, Screen, racing_app }
-import ./autopilot { Autopilot }
-import ./delivery { Delivery, on_doorstep_with }
+import ./app { racing_app }
+import ./delivery { on_doorstep_with }
+import ./game { Game, Ring, right, shift_next_door }
 import ./records { Records }
 import ./routes { Route }
-import ./shift { Order, Shift }
+import ./shift { Shift }
 import ./tip { dollars }
-import ./town { Plan, Town }
-
-const right = "\x1b[C"
-
-type Game { app: App, session: ui.Session }
-
-fn Game.new(size: (Int, Int) = (80, 24), take app: App = App.new()) -> Game {
-  var game = Game { app, session: ui.Session.new(size) }
-  _ = game.screen()
-  game
-}
-
-fn Game.screen(edit self) -> Text {
-  @session.render((edit provider) => with ui.View = edit provider { show(edit @app) }).text()
-}
-
-fn Game.press(edit self, keys: Str) {
-  @session.send_keys(keys)
-  _ = @screen()
-}
-
-fn Game.wait(edit self, time: Duration) {
-  for _ in 0..time.ms() / tick.ms() {
-    @session.advance(tick)
-    _ = @screen()
-  }
-}
 
 test "an arrow or a letter starts a run that lasts until it's stopped" {
   var game = Game()
@@ -71,22 +43,6 @@ test "the meters show the gauge, the soda, the clock and the way to go" {
   expect lines[0].contains("60 s left") and lines[1].contains("@··············⌂")
   game.wait(1s)
   expect game.screen().contains("59 s left")
-}
-
-// Types the autopilot's move. The tick that follows is skipped, since drawing each would be slow.
-fn Game.follow_autopilot(edit self) {
-  match Autopilot { lead: 1 }.choose(@app.trip) {
-    :run => @press(right)
-    :jump => @press(" ")
-    :boost => @press("b")
-    :ring | :wait => {}
-  }
-
-  @skip(1)
-}
-
-fn Game.run_to_door(edit self) {
-  while not @app.trip.is_on_doorstep() { @follow_autopilot() }
 }
 
 test "on the doorstep, the warning lasts just as long as the gauge reads 50 or more" {
@@ -138,15 +94,6 @@ test "nothing moves or settles during a pause" {
   expect game.app.trip.ticks_left == before.ticks_left - 1
 }
 
-// Returns the values on the receipt, by name.
-fn Game.receipt(edit self, names: [Str]) -> List<Text> {
-  screen = @screen()
-  names.map(name => {
-    (_, some(rest)) = screen.cut_text("{name}.") else panic("there's no {name} in {screen}")
-    Text(rest.lines()[0].trim_chars(".").cut_text("  ").0)
-  })
-}
-
 const receipt_names: List<Str> = ["Delivered", "Sprayed", "Opened at", "TIP", "Best here"]
 
 test "patience at the door pays, and the best tip is kept for each order" {
@@ -157,14 +104,14 @@ test "patience at the door pays, and the best tip is kept for each order" {
   game.press("\r")
   game.wait(1500ms)
   expect game.screen().contains("DELIVERED!") and game.screen().contains("With 26 s left")
-  expect game.receipt(receipt_names) == ["18 sips", "6 sips", "47 psi", "$6.48", "$6.48"]
+  expect game.card_values(receipt_names) == ["18 sips", "6 sips", "47 psi", "$6.48", "$6.48"]
 
   game.press("r")
   game.run_to_door()
   game.press("\r")
   game.wait(1500ms)
   expect game.screen().contains("IT ERUPTED") and game.screen().contains("With 28 s left")
-  expect game.receipt(receipt_names) == ["8 sips", "16 sips", "55 psi", "$1.52", "$6.48"]
+  expect game.card_values(receipt_names) == ["8 sips", "16 sips", "55 psi", "$1.52", "$6.48"]
   expect game.screen().contains("Soda    8 sips ▄▄▄▄▄▄▄▄________________ 16 sprayed")
   expect not game.screen().contains("would erupt!")
 
@@ -177,11 +124,11 @@ test "patience at the door pays, and the best tip is kept for each order" {
 test "a courier who runs out of time gets a receipt for nothing" {
   var game = Game()
   game.press("ds")
-  for _ in 0..2400 { game.app.tick() }
+  game.skip(2400)
   game.wait(1500ms)
   expect not game.app.splashes.drops.is_empty()
   expect game.screen().contains("TIME'S UP")
-  expect game.receipt(["Delivered", "Sprayed", "TIP"]) == ["0 sips", "24 sips", "$0.00"]
+  expect game.card_values(["Delivered", "Sprayed", "TIP"]) == ["0 sips", "24 sips", "$0.00"]
 }
 
 test "n does nothing in the middle of a trip" {
@@ -217,9 +164,7 @@ test "whatever keys are pressed, the meters tell the truth and add up to 24 sips
   keys = ["d", "a", "s", " ", "b", "\r", "p", "r", "n"]
   for (choice, ticks) in steps {
     game.press(keys[choice % keys.size])
-    for _ in 0..ticks {
-      if game.app.is_moving() { game.app.tick() }
-    }
+    game.skip(ticks)
 
     screen = game.screen()
     numbers = screen.words().filter_map(word => word.to_int())
@@ -227,36 +172,6 @@ test "whatever keys are pressed, the meters tell the truth and add up to 24 sips
     expect gauge == game.app.trip.bottle.gauge() and seconds == game.app.trip.seconds_left()
     expect if sips == 24 { not screen.contains("sprayed") } else { numbers[3] == 24 - sips }
   }
-}
-
-fn Game.on_shift(take shift: Shift) -> Game { Game(app: App.new(:shift(shift))) }
-
-fn Game.shift(self) -> Shift {
-  :shift(shift) = @app.job else panic("it's practice")
-  shift
-}
-
-fn Game.progress(self) -> (Job, Delivery, Screen) { (@app.job, @app.trip, @app.screen) }
-fn Game.bottom_line(edit self) -> Text { @screen().lines()[23].trim() }
-
-// These ticks aren't drawn either.
-fn Game.skip(edit self, ticks: Int) {
-  for _ in 0..ticks { @app.tick() }
-}
-
-fn Game.wait_for_receipt(edit self) { @skip(60) }
-
-fn Game.make_clean_run(edit self) {
-  @run_to_door()
-  @press("s")
-  while @app.trip.bottle.gauge() >= 50 { @skip(1) }
-  @press("\r")
-  @wait_for_receipt()
-}
-
-fn Game.give_up(edit self) {
-  @press("dpn")
-  @wait_for_receipt()
 }
 
 const order_names: List<Str> = ["Par", "Total so far", "Goal"]
@@ -267,9 +182,9 @@ test "clean runs of shift 42 earn each order's par, and win it" {
   totals = ["$0.00", "$6.72", "$12.48", "$16.98", "$19.98", "$23.04"]
   for index, sips in [21, 18, 15, 12, 9] {
     expect game.screen().contains("SHIFT 42") and game.screen().contains("Order {index + 1} of 5")
-    expect game.receipt(order_names) == [pars[index], totals[index], "$20.73"]
+    expect game.card_values(order_names) == [pars[index], totals[index], "$20.73"]
     game.make_clean_run()
-    expect game.receipt(["Delivered", "TIP", "Par", "Shift total"])
+    expect game.card_values(["Delivered", "TIP", "Par", "Shift total"])
       == ["{sips} sips", pars[index], pars[index], totals[index + 1]]
 
     game.press("n")
@@ -295,7 +210,7 @@ test "N from a pause gives up each order of shift 7" {
   for _ in 0..5 {
     game.give_up()
     expect game.screen().contains("YOU GAVE UP")
-    expect game.receipt(["Delivered", "Sprayed", "TIP"]) == ["0 sips", "24 sips", "$0.00"]
+    expect game.card_values(["Delivered", "Sprayed", "TIP"]) == ["0 sips", "24 sips", "$0.00"]
     game.press("n")
   }
 
@@ -311,7 +226,7 @@ test "giving up on the doorstep still drops the bottle" {
   game.run_to_door()
   game.press("pn")
   game.wait(1500ms)
-  expect game.receipt(["Delivered", "Sprayed", "TIP"]) == ["0 sips", "24 sips", "$0.00"]
+  expect game.card_values(["Delivered", "Sprayed", "TIP"]) == ["0 sips", "24 sips", "$0.00"]
 }
 
 test "in a shift, N does nothing on an order's card, or before the receipt shows" {
@@ -337,7 +252,7 @@ test "at any other time, R and then Y starts the whole shift again" {
   game.press(each("", "n", "ndp", "ndpn"))
   game.press("ry")
   expect game.app.job == :shift(Shift.new(42)) and game.app.trip == App.new(game.app.job).trip
-  expect game.screen().contains("Order 1 of 5") and game.receipt(["Total so far"]) == ["$0.00"]
+  expect game.screen().contains("Order 1 of 5") and game.card_values(["Total so far"]) == ["$0.00"]
 }
 
 test "T takes a shift by chance, unless the clock is running" {
@@ -408,82 +323,40 @@ test "the summary lists an order that was given up in its place, and R starts ag
   expect game.app.job == :shift(Shift.new(42)) and game.screen().contains("Order 1 of 5")
 }
 
-// The doorstep is a long drop from the shop, so a test can choose its tip. The goal is $22.59.
-fn shift_next_door() -> Shift {
-  town = Town.new([Plan { gap: 0, width: 20, height: 30 }, Plan { gap: 0, width: 45, height: 2 }])
-  booking = Route.morning.booking()
-  Shift.of(9, [819, 648, 480, 348, 216].map(par => Order { booking, town, par }))
-}
-
-// Passes the time on the doorstep, and rings with these sips and seconds, and at least this
-// pressure.
-fn Game.ring_with(edit self, sips: Int, psi: Int, seconds: Int) {
-  @press("d")
-  while not @app.trip.is_on_doorstep() { @skip(1) }
-  @press("s")
-  while @app.trip.bottle.sips > sips {
-    @press("b")
-    @skip(45)
-  }
-
-  while @app.trip.seconds_left() > seconds or @app.trip.bottle.gauge() < psi {
-    if @app.trip.bottle.gauge() < psi { @app.steer(:run(:left)) }
-    @skip(1)
-    if @app.trip.courier.is_running { @app.steer(:run(:right)) }
-    @skip(1)
-    @app.steer(:stop)
-  }
-
-  @press("\r")
-}
-
-fn Game.next_order(edit self) {
-  @wait_for_receipt()
-  @press("n")
-}
-
 test "an eruption adds its halved tip to the total, and R then starts again with no record" {
   var game = Game.on_shift(shift_next_door())
-  game.ring_with(sips: 21, psi: 0, seconds: 26)
+  game.ring_with(Ring { sips: 21, seconds: 26 })
   game.next_order()
-  expect game.receipt(["Total so far"]) == ["$7.56"]
+  expect game.card_values(["Total so far"]) == ["$7.56"]
 
-  game.ring_with(sips: 18, psi: 55, seconds: 20)
+  game.ring_with(Ring { sips: 18, psi: 55, seconds: 20 })
   game.wait_for_receipt()
-  expect game.receipt(["Opened at", "Delivered", "Sprayed", "TIP", "Shift total"])
+  expect game.card_values(["Opened at", "Delivered", "Sprayed", "TIP", "Shift total"])
     == ["55 psi", "8 sips", "16 sips", "$1.20", "$8.76"]
 
   game.press("ry")
   expect game.screen().contains("SHIFT 9") and game.screen().contains("Order 1 of 5")
-  expect game.receipt(["Total so far"]) == ["$0.00"] and game.app.records == Records.new()
-}
-
-// Gives up the first orders, and rings for the last ones. It doesn't wait for the fifth receipt.
-fn Game.end_shift(edit self, rings: [(Int, Int, Int)]) {
-  for _ in rings.size..5 {
-    @give_up()
-    @press("n")
-  }
-
-  for index, (sips, psi, seconds) in rings {
-    if index > 0 { @next_order() }
-    @ring_with(sips, psi, seconds)
-  }
+  expect game.card_values(["Total so far"]) == ["$0.00"] and game.app.records == Records.new()
 }
 
 test "a shift's best total only rises, and its win counts once" {
   var game = Game.on_shift(shift_next_door())
   expect not game.screen().contains("Best total")
-  game.end_shift([(24, 53, 22), (18, 0, 49), (18, 0, 49)])
+  game.end_shift([
+    Ring { sips: 24, psi: 53, seconds: 22 },
+    Ring { sips: 18, seconds: 49 },
+    Ring { sips: 18, seconds: 49 },
+  ])
+
   expect not game.screen().contains("TIP")
   game.press("r")
-  expect game.receipt(["Goal", "Best total"]) == ["$22.59", "$23.00"]
+  expect game.card_values(["Goal", "Best total"]) == ["$22.59", "$23.00"]
 
   for (seconds, total, best) in [(15, "$18.00", "$23.00"), (40, "$24.00", "$24.00")] {
-    game.end_shift([(24, 0, 40), (24, 0, seconds)])
+    game.end_shift([Ring { sips: 24, seconds: 40 }, Ring { sips: 24, seconds }])
     game.next_order()
     expect game.screen().contains("{total}  $25.11")
-    expect game.receipt(["Best total", "Shifts won"]) == [best, "1"]
+    expect game.card_values(["Best total", "Shifts won"]) == [best, "1"]
     game.press("r")
   }
 
@@ -493,7 +366,7 @@ test "a shift's best total only rises, and its win counts once" {
 test "the fifth order ends a shift however it ends, and practice cards count the wins" {
   var game = Game.on_shift(shift_next_door())
   for _ in 0..4 {
-    game.ring_with(sips: 24, psi: 0, seconds: 50)
+    game.ring_with(Ring { sips: 24, seconds: 50 })
     game.next_order()
   }
 
@@ -504,15 +377,15 @@ test "the fifth order ends a shift however it ends, and practice cards count the
 
   game.next_order()
   game.press("n")
-  expect game.screen().contains("Order 1 of 3") and game.receipt(["Shifts won"]) == ["1"]
+  expect game.screen().contains("Order 1 of 3") and game.card_values(["Shifts won"]) == ["1"]
   expect not game.screen().contains("best tip")
 }
 
 test "a shift that's lost has a best total, and isn't counted as won" {
   var game = Game.on_shift(shift_next_door())
-  game.end_shift([(24, 0, 40)])
+  game.end_shift([Ring { sips: 24, seconds: 40 }])
   game.next_order()
-  expect game.receipt(["Best total", "Shifts won"]) == ["$12.00", "0"]
+  expect game.card_values(["Best total", "Shifts won"]) == ["$12.00", "0"]
 }
 
 test "the advice for an empty bottle and for the doorstep fits, and names the keys" {
@@ -541,7 +414,7 @@ test "whatever keys are pressed, a shift's total is the tips of its trips" (step
 
   // Keys by chance seldom get through five orders, so some runs begin at the last.
   for _ in 0..each(0, 4) {
-    game.ring_with(sips: 24, psi: 0, seconds: 50)
+    game.ring_with(Ring { sips: 24, seconds: 50 })
     game.next_order()
     tips.push(24 * 60)
   }
@@ -552,7 +425,7 @@ test "whatever keys are pressed, a shift's total is the tips of its trips" (step
     if key == "ry" and game.app.screen is not :racing { tips.clear() }
     game.press(key)
     if game.app.job is :practice(_) { break }
-    if game.app.is_moving() { game.skip(Int(ticks) + 60) }
+    game.skip(Int(ticks) + 60)
 
     if game.app.trip.receipt() is some(receipt) and not was_over { tips.push(receipt.tip) }
     was_over = game.app.trip.is_over()
@@ -561,14 +434,12 @@ test "whatever keys are pressed, a shift's total is the tips of its trips" (step
 
     total = dollars(tips.sum())
     match game.app.screen {
-      :briefing => expect game.receipt(["Total so far"]) == [total]
+      :briefing => expect game.card_values(["Total so far"]) == [total]
       :summary(_, _) => expect tips.size == 5 and game.screen().contains("{total}  $25.11")
-      else => if was_over { expect game.receipt(["Shift total"]) == [total] }
+      else => if was_over { expect game.card_values(["Shift total"]) == [total] }
     }
   }
 }
-
-fn Game.is_asking(edit self) -> Bool { @screen().contains("This shift will be lost.") }
 
 test "Q in the middle of a jump on order 5 asks first, and P goes on with the jump" {
   var game = Game.on_shift(Shift.new(42))
@@ -577,7 +448,7 @@ test "Q in the middle of a jump on order 5 asks first, and P goes on with the ju
     game.press("n")
   }
 
-  expect game.receipt(["Total so far"]) == ["$19.98"]
+  expect game.card_values(["Total so far"]) == ["$19.98"]
   game.press("d")
   while game.app.trip.courier.is_on_ground { game.follow_autopilot() }
 
@@ -597,7 +468,7 @@ test "Q in the middle of a jump on order 5 asks first, and P goes on with the ju
   expect game.progress() == before and game.screen() == picture
   expect not game.app.trip.courier.is_on_ground
   game.make_clean_run()
-  expect game.receipt(["TIP", "Shift total"]) == ["$3.06", "$23.04"]
+  expect game.card_values(["TIP", "Shift total"]) == ["$3.06", "$23.04"]
   game.press("q")
   expect game.session.has_quit() and game.app.records.best_total(42) == 2304
 }
@@ -608,12 +479,12 @@ test "R and T ask from a receipt, a card or a pause, and Y goes ahead" {
   game.press("r")
   expect game.is_asking()
   game.press("p")
-  expect game.receipt(["TIP"]) == ["$6.72"]
+  expect game.card_values(["TIP"]) == ["$6.72"]
 
   game.press("nt")
   expect game.is_asking()
   game.press("p")
-  expect game.screen().contains("Order 2 of 5") and game.receipt(["Total so far"]) == ["$6.72"]
+  expect game.screen().contains("Order 2 of 5") and game.card_values(["Total so far"]) == ["$6.72"]
 
   game.press("d")
   running = game.screen()
@@ -629,7 +500,7 @@ test "R and T ask from a receipt, a card or a pause, and Y goes ahead" {
 
   game.press("ry")
   expect game.screen().contains("SHIFT 42") and game.screen().contains("Order 1 of 5")
-  expect game.receipt(["Total so far"]) == ["$0.00"] and game.app.records == Records.new()
+  expect game.card_values(["Total so far"]) == ["$0.00"] and game.app.records == Records.new()
   game.press("q")
   expect game.session.has_quit()
 }
@@ -794,7 +665,7 @@ test "order 1 of shift 214 earns par on each column's first tick, and a little l
   }
 
   game.wait_for_receipt()
-  expect game.receipt(["Delivered", "TIP", "Par"]) == ["21 sips", dollars(cents), "$8.19"]
+  expect game.card_values(["Delivered", "TIP", "Par"]) == ["21 sips", dollars(cents), "$8.19"]
   expect game.screen().contains("With {seconds} s left")
 }
 
@@ -805,23 +676,12 @@ test "one sip is 1 sip on the meter and on the receipt, and none is 0 sips" {
   var game = Game(app: racing_app(:practice(:morning), trip))
   game.press("\r")
   game.wait_for_receipt()
-  expect game.receipt(["Delivered", "TIP"]) == [sips, "$1.00"]
+  expect game.card_values(["Delivered", "TIP"]) == [sips, "$1.00"]
   if psi == 69 {
-    expect game.receipt(["Sprayed", "For the show"]) == ["23 sips", "$0.85"]
+    expect game.card_values(["Sprayed", "For the show"]) == ["23 sips", "$0.85"]
   }
 
   expect game.screen().lines()[1].starts_with(meter)
-}
-
-// Returns how many ticks that took.
-fn Game.skip_to_landing(edit self) -> Int {
-  var ticks = 0
-  while not @app.trip.courier.is_on_ground {
-    @skip(1)
-    ticks += 1
-  }
-
-  ticks
 }
 
 test "pressing jump twice on the way down neither slows the fall nor gives another jump" {
