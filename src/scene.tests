@@ -3,6 +3,7 @@
 import extra/tui { Color }
 import ./app { Job, racing_app }
 import ./autopilot { Autopilot }
+import ./game { Game }
 import ./routes { Route }
 import ./screenshot { Screenshot }
 import ./shift { Shift }
@@ -166,4 +167,29 @@ test "a shift's order is drawn at its own time of day, with a green sign just at
     expect (sight.roof(0) == orange) == (boost is not none)
     expect sight.roof(-10) == :numbered(art.palette(order.booking.time_of_day).roof)
   }
+}
+
+test "a ^ on the picture's top row marks a courier who has flown out of it" {
+  var game = Game()
+  game.press("nnd")
+  while game.app.trip.bottle.gauge() < 50 {
+    game.press(if game.app.trip.courier.facing is :left { "d" } else { "a" })
+    game.skip(20)
+  }
+
+  game.press("ds")
+  expect game.app.trip.bottle.gauge() == 50 and not game.screen().contains("^")
+
+  // Once the camera is as high as it goes, the picture's top pixel is 43 above the street.
+  game.press("b")
+  var ticks_marked = 0
+  while not game.app.trip.courier.is_on_ground {
+    game.skip(1)
+    (screen, is_out) = (game.screen(), game.app.trip.courier.altitude() >= 43)
+    expect screen.count("^") == if is_out { 1 } else { 0 }
+    expect screen.lines()[2].contains("^") == is_out
+    if is_out { ticks_marked += 1 }
+  }
+
+  expect ticks_marked > 0 and not game.screen().contains("^")
 }

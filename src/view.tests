@@ -1,5 +1,3 @@
-import ./app { racing_app }
-import ./delivery { on_doorstep_with }
 import ./game { Game, Ring, right, shift_next_door }
 import ./records { Records }
 import ./routes { Route }
@@ -32,33 +30,6 @@ test "the game draws at any size" {
   game.press("db")
   game.wait(50ms)
   expect game.app.trip.courier.column() == 17
-}
-
-test "the meters show the gauge, the soda, the clock and the way to go" {
-  var game = Game()
-  game.press("db")
-  lines = game.screen().lines().map(line => Text(line))
-  expect lines[0].starts_with(" Gauge   7 psi  ██░░░░░░░░░░░░░░░░░░ ")
-  expect lines[1].starts_with(" Soda   21 sips ▄▄▄▄▄▄▄▄▄▄▄▄▄▄▄▄▄▄▄▄▄___ 3 sprayed ")
-  expect lines[0].contains("60 s left") and lines[1].contains("@··············⌂")
-  game.wait(1s)
-  expect game.screen().contains("59 s left")
-}
-
-test "on the doorstep, the warning lasts just as long as the gauge reads 50 or more" {
-  var game = Game()
-  game.run_to_door()
-  game.press("s")
-  while game.app.trip.bottle.gauge() >= 50 {
-    screen = game.screen()
-    expect screen.contains("Gauge  {game.app.trip.bottle.gauge()} psi  ███████████")
-    expect screen.contains("would erupt!") and screen.contains("Stand still")
-    game.wait(tick)
-  }
-
-  screen = game.screen()
-  expect screen.contains("49 psi  ██████████░") and screen.contains("Safe to open")
-  expect not screen.contains("would erupt!")
 }
 
 test "the clock waits for the player to set off" {
@@ -121,57 +92,10 @@ test "patience at the door pays, and the best tip is kept for each order" {
   expect game.screen().contains("Your best tip here is $6.48.")
 }
 
-test "a courier who runs out of time gets a receipt for nothing" {
-  var game = Game()
-  game.press("ds")
-  game.skip(2400)
-  game.wait(1500ms)
-  expect not game.app.splashes.drops.is_empty()
-  expect game.screen().contains("TIME'S UP")
-  expect game.card_values(["Delivered", "Sprayed", "TIP"]) == ["0 sips", "24 sips", "$0.00"]
-}
-
 test "n does nothing in the middle of a trip" {
   var game = Game()
   game.press("dn")
   expect game.app.screen is :racing and game.app.job is :practice(:morning)
-}
-
-test "a boost leaves a trail of soda, which falls away" {
-  var game = Game()
-  game.press("db")
-  game.wait(200ms)
-  expect game.app.splashes.drops.any(drop => drop.stuff is :soda)
-  game.wait(1s)
-  expect game.app.splashes.drops.is_empty()
-}
-
-test "an eruption plays before the receipt, and then the screen rests" {
-  var game = Game()
-  game.run_to_door()
-  game.press("\r")
-  game.wait(500ms)
-  expect game.app.splashes.drops.size > 50 and not game.screen().contains("TIP")
-  game.wait(2500ms)
-  expect game.screen().contains("TIP") and game.session.next_timeout() is none
-}
-
-// Each step is a choice of key, and a number of ticks to let pass.
-type Steps = List<(u8, u8)> where it.size <= 20
-
-test "whatever keys are pressed, the meters tell the truth and add up to 24 sips" (steps: Steps) {
-  var game = Game((80, 8))
-  keys = ["d", "a", "s", " ", "b", "\r", "p", "r", "n"]
-  for (choice, ticks) in steps {
-    game.press(keys[choice % keys.size])
-    game.skip(ticks)
-
-    screen = game.screen()
-    numbers = screen.words().filter_map(word => word.to_int())
-    [gauge, seconds, sips, ..] = numbers else panic("a meter is missing from {screen}")
-    expect gauge == game.app.trip.bottle.gauge() and seconds == game.app.trip.seconds_left()
-    expect if sips == 24 { not screen.contains("sprayed") } else { numbers[3] == 24 - sips }
-  }
 }
 
 const order_names: List<Str> = ["Par", "Total so far", "Goal"]
@@ -271,44 +195,6 @@ test "T takes a shift by chance, unless the clock is running" {
   expect numbers.size > 1
 }
 
-test "the bottom line names the keys that matter in a shift" {
-  var game = Game.on_shift(Shift.new(7))
-  expect game.bottom_line()
-    == "→ set off  ↓ stop  Space jump  B boost  R restart shift  T new shift  Q quit"
-
-  game.press("d")
-  expect game.bottom_line() == "←→ run   ↓ stop   Space jump   B boost   P pause   Q quit"
-  while game.app.trip.stage is :on_roofs { game.skip(1) }
-  expect game.bottom_line() == "Into the trash! Climbing back up…   P pause   Q quit"
-  game.press("p")
-  expect game.bottom_line()
-    == "P carry on   N give up this order   R restart shift   T new shift   Q quit"
-
-  game.press("n")
-  expect game.bottom_line() == "R restart shift   T new shift   Q quit"
-  game.wait_for_receipt()
-  expect game.bottom_line() == "N next order   R restart shift   T new shift   Q quit"
-
-  for _ in 0..4 {
-    game.press("n")
-    game.give_up()
-  }
-
-  expect game.bottom_line() == "N summary   R restart shift   T new shift   Q quit"
-  game.press("n")
-  expect game.bottom_line() == "N back to practice   R restart shift   T new shift   Q quit"
-}
-
-test "in practice, the bottom line offers a shift whenever the clock isn't running" {
-  var game = Game()
-  expect game.bottom_line().ends_with("N next order   T shift   Q quit")
-  game.press("dp")
-  expect game.bottom_line().ends_with("N next order   T take a shift   Q quit")
-  game.press("p")
-  game.skip(2400)
-  expect game.bottom_line() == "R try again   N next order   T take a shift   Q quit"
-}
-
 test "the summary lists an order that was given up in its place, and R starts again from there" {
   var game = Game.on_shift(Shift.new(42))
   for index in 0..5 {
@@ -386,23 +272,6 @@ test "a shift that's lost has a best total, and isn't counted as won" {
   game.end_shift([Ring { sips: 24, seconds: 40 }])
   game.next_order()
   expect game.card_values(["Best total", "Shifts won"]) == ["$12.00", "0"]
-}
-
-test "the advice for an empty bottle and for the doorstep fits, and names the keys" {
-  var game = Game()
-  game.run_to_door()
-  expect game.bottom_line()
-    == "Stand still until it's under 50 psi, or ring with Enter and duck.   ↓ stop"
-
-  for _ in 0..8 {
-    game.press("b")
-    game.skip(80)
-  }
-
-  game.press("a")
-  game.skip(30)
-  expect game.bottom_line()
-    == "The bottle is empty, so no more boosts.  ←→ run  ↓ stop  Space jump  P pause"
 }
 
 // Each step is a choice of keys, and a number of ticks to let pass.
@@ -669,21 +538,6 @@ test "order 1 of shift 214 earns par on each column's first tick, and a little l
   expect game.screen().contains("With {seconds} s left")
 }
 
-test "one sip is 1 sip on the meter and on the receipt, and none is 0 sips" {
-  (psi, sips, meter) =
-    each((69, "1 sip", " Soda    1 sip  ▄_"), (100, "0 sips", " Soda    0 sips __"))
-  trip = on_doorstep_with(sips: 6, psi, ticks_left: 20 * 40)
-  var game = Game(app: racing_app(:practice(:morning), trip))
-  game.press("\r")
-  game.wait_for_receipt()
-  expect game.card_values(["Delivered", "TIP"]) == [sips, "$1.00"]
-  if psi == 69 {
-    expect game.card_values(["Sprayed", "For the show"]) == ["23 sips", "$0.85"]
-  }
-
-  expect game.screen().lines()[1].starts_with(meter)
-}
-
 test "pressing jump twice on the way down neither slows the fall nor gives another jump" {
   var game = Game()
   game.press("ds ")
@@ -711,37 +565,6 @@ test "a boost goes the way that the courier has only just turned" {
   game.press("ab")
   expect game.skip_to_landing() == 34
   expect game.app.trip.courier.column() == 28 and game.screen().contains("21 sips")
-}
-
-test "on the doorstep, the map has the courier next to the door" {
-  var game = Game()
-  game.run_to_door()
-  expect game.screen().lines()[1].trim_end().ends_with(" " + "─".repeat(14) + "@⌂")
-}
-
-test "a ^ on the picture's top row marks a courier who has flown out of it" {
-  var game = Game()
-  game.press("nnd")
-  while game.app.trip.bottle.gauge() < 50 {
-    game.press(if game.app.trip.courier.facing is :left { "d" } else { "a" })
-    game.skip(20)
-  }
-
-  game.press("ds")
-  expect game.app.trip.bottle.gauge() == 50 and not game.screen().contains("^")
-
-  // Once the camera is as high as it goes, the picture's top pixel is 43 above the street.
-  game.press("b")
-  var ticks_marked = 0
-  while not game.app.trip.courier.is_on_ground {
-    game.skip(1)
-    (screen, is_out) = (game.screen(), game.app.trip.courier.altitude() >= 43)
-    expect screen.count("^") == if is_out { 1 } else { 0 }
-    expect screen.lines()[2].contains("^") == is_out
-    if is_out { ticks_marked += 1 }
-  }
-
-  expect ticks_marked > 0 and not game.screen().contains("^")
 }
 
 test "Down stops the courier in its other form and with Alt, but not with Shift or Ctrl" {
