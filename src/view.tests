@@ -61,33 +61,6 @@ test "nothing moves or settles during a pause" {
   expect game.app.trip.ticks_left == before.ticks_left - 1
 }
 
-// Runs for half a second, and then sends these pieces with this long between them.
-fn Game.running_with(pieces: [Str], gap: Duration) -> Game {
-  var game = Game()
-  game.press("d")
-  game.wait(500ms)
-  for index, piece in pieces {
-    if index > 0 { game.wait(gap) }
-    game.press(piece)
-  }
-
-  game
-}
-
-test "an arrow that comes late stops or jumps, and neither boosts nor turns the courier" {
-  (letter, gap) = (each("B", "A"), each(80ms, 500ms))
-  pieces = each("\x1b [{letter}", "\x1b[ {letter}", "\x1b [ {letter}")
-  var game = Game.running_with(pieces.split(' ').list(), gap)
-  courier = game.app.trip.courier
-  expect game.screen().contains("24 sips") and courier.facing is :right
-  expect (courier.is_running, courier.is_on_ground) == (letter == "A", letter == "B")
-}
-
-test "a capital B is one boost, alone or after Esc" {
-  var game = Game.running_with(each("\x1b B", "B").split(' ').list(), 80ms)
-  expect game.screen().contains("21 sips")
-}
-
 test "pressing jump twice on the way down neither slows the fall nor gives another jump" {
   var game = Game()
   game.press("ds ")
@@ -115,11 +88,4 @@ test "a boost goes the way that the courier has only just turned" {
   game.press("ab")
   expect game.skip_to_landing() == 34
   expect game.app.trip.courier.column() == 28 and game.screen().contains("21 sips")
-}
-
-test "Down stops the courier in its other form and with Alt, but not with Shift or Ctrl" {
-  (keys, is_stopped) =
-    each(("\x1bOB", true), ("\x1b[1;3B", true), ("\x1b[1;2B", false), ("\x1b[1;5B", false))
-  var game = Game.running_with([keys], 0ms)
-  expect game.app.trip.courier.is_running != is_stopped and game.screen().contains("24 sips")
 }

@@ -1,39 +1,16 @@
-// These tests run whole games, side by side, on a simulated machine.
+// These tests run whole games on a simulated machine, and most are about the records file.
 import unix { SignalKind }
-import extra/tui
 import server/scenarios {
-  HostProcess, main_host, read_file, remove_file, set_disk_fault, start_command, wait, write_file,
+  HostProcess, main_host, read_file, remove_file, set_disk_fault, wait, write_file,
 }
 import ./autopilot { Autopilot }
 import ./delivery { Delivery }
-import ./main
+import ./machine { on_machine, open_game, press, screen }
 import ./routes { Route }
 import ./shift { Shift }
 import ./town { Town }
 
 const home_file = "/home/ann/.shaken-soda-records.json"
-
-fn on_machine(files: [(Str, [u8])] = [], scene: fn()) {
-  all_files = files + [("/home/ann/.profile", "".bytes)]
-  scenarios.run(main.main, autostart: false, settings: ["HOME=/home/ann"], files: all_files, scene)
-}
-
-fn open_game(arguments: Str = "") -> HostProcess {
-  game = start_command(arguments, has_terminal: true)
-  wait(1s)
-  game
-}
-
-fn screen(game: HostProcess) -> Text {
-  var pane = tui.Pane.new(80, 24, 0)
-  _ = pane.push(game.terminal_output().bytes)
-  pane.frame(0).text()
-}
-
-fn press(game: HostProcess, keys: Str, then_wait: Duration = 100ms) {
-  game.type_text(keys)
-  wait(then_wait)
-}
 
 // Types a clean run, with each key between two ticks, and stands on the doorstep until there's no
 // more than `psi` and `seconds` left. The terminal is tiny meanwhile, since drawing is slow.
@@ -61,6 +38,17 @@ fn run_to_bell(game: HostProcess, take place: Town, seconds: Int = 60, psi: Int 
   }
 
   game.resize(80, 24)
+}
+
+fn expect_on_screen(game: HostProcess, lines: [Str]) {
+  shown = screen(game)
+  for line in lines { expect shown.contains(line) }
+}
+
+// What the game printed once it had put the screen back.
+fn last_words(game: HostProcess) -> Text {
+  output = game.terminal_output()
+  Text(output.cut_text("\x1b[?1049l").1 else panic("it didn't put the screen back"))
 }
 
 test "--help names both options, and doesn't take over the screen" with scenarios {
@@ -112,11 +100,6 @@ test "a shift is saved in the home folder, even with Q straight after its last b
     expect game.wait_for_exit(1s) == 0 and read_file(home_file) is not none
     expect screen(open_game("--shift 42")).contains("Best total...........................$3.06")
   })
-}
-
-fn expect_on_screen(game: HostProcess, lines: [Str]) {
-  shown = screen(game)
-  for line in lines { expect shown.contains(line) }
 }
 
 test "what's added for the show wins shift 42, and is saved in its best total" with scenarios {
@@ -226,12 +209,6 @@ test "the question is still waiting after Ctrl-Z" with scenarios {
   })
 }
 
-// What the game printed once it had put the screen back.
-fn last_words(game: HostProcess) -> Text {
-  output = game.terminal_output()
-  Text(output.cut_text("\x1b[?1049l").1 else panic("it didn't put the screen back"))
-}
-
 test "Q saves a shift once an empty file is out of the way, or else says why not" with scenarios {
   run_as_written()
   is_removed = each(true, false)
@@ -315,77 +292,5 @@ test "however the game ends, a record is saved if it can be by then" with scenar
     }
 
     expect screen(open_game(arguments)).contains("Best total") == is_mended
-  })
-}
-
-// Each is a little over a whole number of ticks, so that no key ties with one.
-table Gap | time: Duration {
-  instant | 100us
-  short   | 25100us
-  late    | 75100us
-  long    | 1500100us
-}
-
-table Arrow | letter: Str {
-  up        | "A"
-  down      | "B"
-  right     | "C"
-  left      | "D"
-}
-
-table Letter | text: Str {
-  a          | "A"
-  b          | "B"
-  d          | "D"
-  small_b    | "b"
-  pause      | "p"
-  stop       | "s"
-}
-
-// These do nothing, and a capital letter that follows one is still that letter.
-table Stray    | pieces: Str {
-  escape       | "\x1b"
-  bracket      | "x ["
-  broken_arrow | "\x1b [ x"
-  broken_early | "\x1b x ["
-  doubled      | "\x1b [ ["
-}
-
-type Typing = arrow(Arrow, Gap, Gap) | arrow_after_escape(Arrow, Gap) | letter(Stray?, Letter)
-type Typings = List<Typing> where it.size <= 12
-
-test "a game on a slow link plays just like one that gets each key whole" (typings: Typings)
-    with scenarios {
-  run_as_written()
-  on_machine(() => {
-    (slow, quick) = (open_game(), open_game())
-    for game in [slow, quick] { game.resize(2, 2) }
-    for typing in [:arrow(:right, :late, :late)] + typings {
-      match typing {
-        :arrow(arrow, first, second) => {
-          press(slow, "\x1b", first.time)
-          press(slow, "[", second.time)
-          slow.type_text(arrow.letter)
-          quick.type_text("\x1b[{arrow.letter}")
-        }
-        :arrow_after_escape(arrow, gap) => {
-          press(slow, "\x1b", gap.time)
-          for game in [slow, quick] { game.type_text("\x1b[{arrow.letter}") }
-        }
-        :letter(before, letter) => {
-          if before is some(stray) {
-            for piece in stray.pieces.split(' ') { press(slow, piece, Gap.late.time) }
-          }
-
-          for game in [slow, quick] { game.type_text(letter.text) }
-        }
-      }
-
-      wait(Gap.late.time * 3)
-    }
-
-    for game in [slow, quick] { game.resize(80, 24) }
-    wait(Gap.short.time)
-    expect screen(slow) == screen(quick)
   })
 }
