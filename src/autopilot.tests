@@ -2,7 +2,14 @@
 import ./bottle { is_in_the_red }
 import ./delivery { Delivery }
 
-pub type Move = run | jump | boost | ring | wait
+// `key` is what a player types to make the move.
+pub table Move | key: Str? {
+  run          | "\x1b[C"
+  jump         | " "
+  boost        | "b"
+  ring         | "\r"
+  wait         | none
+}
 
 // `lead` is how many pixels before an edge or a chimney this player takes off.
 pub data Autopilot { lead: Int, is_patient: Bool = true }

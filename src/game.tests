@@ -92,13 +92,7 @@ pub fn Game.wait_for_receipt(edit self) { @skip(60) }
 
 // Types the autopilot's move, and skips a tick.
 pub fn Game.follow_autopilot(edit self) {
-  match Autopilot { lead: 1 }.choose(@app.trip) {
-    :run => @press(right)
-    :jump => @press(" ")
-    :boost => @press("b")
-    :ring | :wait => {}
-  }
-
+  if Autopilot { lead: 1 }.choose(@app.trip).key is some(key) { @press(key) }
   @skip(1)
 }
 

@@ -21,11 +21,7 @@ fn run_to_bell(game: HostProcess, take place: Town, seconds: Int = 60, psi: Int 
   trip.run(:right)
   pilot = Autopilot { lead: 1 }
   while not trip.is_on_doorstep() {
-    move = pilot.choose(trip)
-    if move is :jump | :boost {
-      game.type_text(if move is :jump { " " } else { "b" })
-    }
-
+    if pilot.choose(trip).key is some(key) { game.type_text(key) }
     pilot.play_tick(edit trip)
     wait(25ms)
   }
