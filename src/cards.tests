@@ -1,31 +1,24 @@
 import ./app { Job, app_on_receipt }
+import ./card_reader { cents_on, value_on }
 import ./delivery { Delivery, on_doorstep_with, served_with }
 import ./town { Plan, Town }
 
 // The trip starts on the doorstep, so the bell can be rung at any time.
 const next_door = Town.new([Plan { gap: 0, width: 45, height: 10 }])
 
-// Returns the card's lines, without the blank ones.
-fn card(state: App) -> List<Text> {
+fn drawn(state: App) -> Text {
   var frame = Frame.new((80, 21))
   draw(edit frame, state)
-  frame.text().lines().map(line => Text(line.trim())).filter(line => not line.is_empty())
+  frame.text()
 }
 
-fn receipt_card(trip: Delivery) -> List<Text> { card(app_on_receipt(:practice(:morning), trip)) }
-
-// Reads the amount on the line that starts with `name`, without the help of `dollars`.
-fn cents_on(lines: [Text], name: Str) -> Int? {
-  line = try lines.first_where(each => each.starts_with("{name}."))
-  (whole, some(cents)) = (try line.cut('$').1).cut('.') else return none
-  if cents.size != 2 { return none }
-  (try whole.to_int()) * 100 + try cents.to_int()
+// Returns the card's lines, without the blank ones.
+fn card(state: App) -> List<Text> {
+  drawn(state).lines().map(line => Text(line.trim())).filter(line => not line.is_empty())
 }
 
-fn sips_on(lines: [Text], name: Str) -> Int? {
-  line = try lines.first_where(each => each.starts_with("{name}."))
-  (try line.cut_last('.').1).cut(' ').0.to_int()
-}
+fn in_practice(trip: Delivery) -> App { app_on_receipt(:practice(:morning), trip) }
+fn receipt_card(trip: Delivery) -> List<Text> { card(in_practice(trip)) }
 
 fn wait(edit trip: Delivery, ticks: Int) {
   for _ in 0..ticks { _ = trip.tick() }
@@ -52,10 +45,11 @@ test "at every second, the receipt's price for a sip is right, and multiplies ou
   }
 
   trip.ring_bell()
-  (lines, sips) = (receipt_card(trip), 24 - 3 * boosts)
-  expect lines.any(line => line.starts_with("Delivered.") and line.ends_with(".{sips} sips"))
-  expect cents_on(lines, "With {seconds_left} s left, a sip earns") == 10 + seconds_left
-  expect cents_on(lines, "TIP") == sips * (10 + seconds_left)
+  screen = drawn(in_practice(trip))
+  sips = 24 - 3 * boosts
+  expect value_on(screen, "Delivered") == "{sips} sips"
+  expect cents_on(screen, "With {seconds_left} s left, a sip earns") == 10 + seconds_left
+  expect cents_on(screen, "TIP") == sips * (10 + seconds_left)
 }
 
 test "the receipt for a delivery" {
@@ -126,13 +120,14 @@ test "with no eruption, the customer's remark follows the sips delivered" {
 test "a receipt's lines add up to its tip, and it has one for the show only if that adds anything" {
   (sips, psi) = (3 * each(0..=8), each(49, 50, 55, 80, 100))
   for seconds in 0..=60 {
-    lines = receipt_card(served_with(sips, psi, seconds))
-    delivered = sips_on(lines, "Delivered") else panic("there are no sips")
-    rate = cents_on(lines, "With {seconds} s left, a sip earns") else panic("there's no rate")
-    divisor = if lines.has("Soaked customer...............half the tip") { 2 } else { 1 }
-    added = cents_on(lines, "For the show")
+    screen = drawn(in_practice(served_with(sips, psi, seconds)))
+    amount = value_on(screen, "Delivered") else panic("there are no sips")
+    delivered = amount.cut(' ').0.to_int() else panic("{amount} isn't a number of sips")
+    rate = cents_on(screen, "With {seconds} s left, a sip earns") else panic("there's no rate")
+    divisor = if value_on(screen, "Soaked customer") == "half the tip" { 2 } else { 1 }
+    added = cents_on(screen, "For the show")
     expect added != 0
-    expect cents_on(lines, "TIP") == delivered * rate / divisor + (added else 0)
+    expect cents_on(screen, "TIP") == delivered * rate / divisor + (added else 0)
   }
 }
 
@@ -146,9 +141,9 @@ test "eight boosts empty the bottle, a ninth does nothing, and the receipt shows
   }
 
   trip.ring_bell()
-  lines = receipt_card(trip)
-  expect lines[0] == "NOT A DROP LEFT." and cents_on(lines, "TIP") == 0
-  expect lines.has("Sprayed............................24 sips")
+  screen = drawn(in_practice(trip))
+  expect receipt_card(trip)[0] == "NOT A DROP LEFT."
+  expect value_on(screen, "Sprayed") == "24 sips" and cents_on(screen, "TIP") == 0
 }
 
 test "the receipt for a dropped bottle" {

@@ -2,6 +2,7 @@
 import extra/term_ui as ui
 import ./app { App, Job, Screen }
 import ./autopilot { Autopilot }
+import ./card_reader { values_on }
 import ./delivery { Delivery }
 import ./routes { Route }
 import ./shift { Order, Shift }
@@ -36,14 +37,7 @@ pub fn Game.screen(edit self) -> Text {
 
 pub fn Game.bottom_line(edit self) -> Text { @screen().lines()[23].trim() }
 
-// Returns the values on the card that's showing, by name.
-pub fn Game.card_values(edit self, names: [Str]) -> List<Text> {
-  screen = @screen()
-  names.map(name => {
-    (_, some(rest)) = screen.cut_text("{name}.") else panic("there's no {name} in {screen}")
-    Text(rest.lines()[0].trim_chars(".").cut_text("  ").0)
-  })
-}
+pub fn Game.card_values(edit self, names: [Str]) -> List<Text> { values_on(@screen(), names) }
 
 pub fn Game.is_asking(edit self) -> Bool { @screen().contains("This shift will be lost.") }
 

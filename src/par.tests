@@ -29,10 +29,11 @@ test "clean runs of shift 42 earn each order's par, and win it" {
     "4             12        12   $3.00   $3.00",
     "5              9        15   $3.06   $3.06",
     "Total         75        45  $23.04  $23.04",
-    "Goal................................$20.73",
   ] {
     expect game.screen().contains(line)
   }
+
+  expect game.card_values(["Goal"]) == ["$20.73"]
 }
 
 test "order 1 of shift 214 earns par on each column's first tick, and a little less on its last" {

@@ -4,6 +4,7 @@ import server/scenarios {
   HostProcess, main_host, read_file, remove_file, set_disk_fault, wait, write_file,
 }
 import ./autopilot { Autopilot }
+import ./card_reader { value_on, values_on }
 import ./delivery { Delivery }
 import ./machine { on_machine, open_game, press, screen }
 import ./routes { Route }
@@ -65,7 +66,7 @@ test "two games on one file keep each other's records, though both are killed" w
     press(first, "\r")
     run_to_bell(second, Route.morning.town(), 20)
     press(second, "\r", 2s)
-    expect screen(second).contains("TIP..................................$5.40")
+    expect value_on(screen(second), "TIP") == "$5.40"
     press(second, "n")
     run_to_bell(second, Route.sunset.town(), 16)
     press(second, "\r")
@@ -94,7 +95,7 @@ test "a shift is saved in the home folder, even with Q straight after its last b
     expect read_file(home_file) is none
     game.type_text("\rq")
     expect game.wait_for_exit(1s) == 0 and read_file(home_file) is not none
-    expect screen(open_game("--shift 42")).contains("Best total...........................$3.06")
+    expect value_on(screen(open_game("--shift 42")), "Best total") == "$3.06"
   })
 }
 
@@ -108,29 +109,24 @@ test "what's added for the show wins shift 42, and is saved in its best total" w
       press(game, "n")
     }
 
-    expect screen(game).contains("Total so far........................$19.98")
+    expect value_on(screen(game), "Total so far") == "$19.98"
     run_to_bell(game, orders[4].town, seconds: 26, psi: 57)
     press(game, "\r", 2s)
-    expect_on_screen(game, [
-      "Delivered...........................3 sips",
-      "Opened at...........................57 psi",
-      "With 26 s left",
-      "For the show.........................$0.46",
-      "TIP..................................$1.00",
-      "Shift total.........................$20.98",
-    ])
+    expect screen(game).contains("With 26 s left")
+    expect values_on(screen(game), ["Delivered", "Opened at", "For the show", "TIP", "Shift total"])
+      == ["3 sips", "57 psi", "$0.46", "$1.00", "$20.98"]
 
     press(game, "n")
     expect_on_screen(game, [
       "SHIFT 42: YOU WON!",
       "5              3        21   $1.00   $3.06",
       "Total         69        51  $20.98  $23.04",
-      "Goal................................$20.73",
     ])
 
+    expect value_on(screen(game), "Goal") == "$20.73"
     game.signal(:kill)
-    expect screen(open_game("--shift 42")).contains("Best total..........................$20.98")
-    expect screen(open_game()).contains("Shifts won...............................1")
+    expect value_on(screen(open_game("--shift 42")), "Best total") == "$20.98"
+    expect value_on(screen(open_game()), "Shifts won") == "1"
   })
 }
 
@@ -158,7 +154,7 @@ test "a practice tip of nothing doesn't make a records file" with scenarios {
     press(game, "ds", 62s)
     game.resize(80, 24)
     wait(100ms)
-    expect_on_screen(game, ["TIME'S UP", "TIP..................................$0.00"])
+    expect screen(game).contains("TIME'S UP") and value_on(screen(game), "TIP") == "$0.00"
     game.type_text("q")
     expect game.wait_for_exit(1s) == 0 and read_file(home_file) is none
   })
@@ -222,10 +218,8 @@ test "Q saves a shift once an empty file is out of the way, or else says why not
     expect game.wait_for_exit(1s) == 0
     if is_removed {
       expect last_words(game) == ""
-      expect screen(open_game("--shift 42 --records scores"))
-        .contains("Best total..........................$23.04")
-      expect screen(open_game("--records scores"))
-        .contains("Shifts won...............................1")
+      expect value_on(screen(open_game("--shift 42 --records scores")), "Best total") == "$23.04"
+      expect value_on(screen(open_game("--records scores")), "Shifts won") == "1"
     } else {
       expect read_file("scores") == ""
       expect last_words(game) == "soda: can't save records: scores: the file isn't understood\r\n"
