@@ -7,7 +7,7 @@ pub fn value_on(screen: Str, name: Str) -> Text? {
   rest = try screen.cut_text("  {name}.").1
   dots_and_value = rest.lines()[0].cut_text("  ").0
   expect "{name}.{dots_and_value}".size == entry_width
-  Text(dots_and_value.trim_chars("."))
+  Text(dots_and_value[dots_and_value.skip(0, ".")..])
 }
 
 pub fn values_on(screen: Str, names: [Str]) -> List<Text> {
