@@ -1,6 +1,6 @@
 import ./app { Job, app_on_receipt }
 import ./card_reader { cents_on, value_on }
-import ./delivery { Delivery, on_doorstep_with, served_with }
+import ./delivery { Delivery, on_doorstep_with, served_with, wait }
 import ./town { Plan, Town }
 
 // The trip starts on the doorstep, so the bell can be rung at any time.
@@ -19,10 +19,6 @@ fn card(state: App) -> List<Text> {
 
 fn in_practice(trip: Delivery) -> App { app_on_receipt(:practice(:morning), trip) }
 fn receipt_card(trip: Delivery) -> List<Text> { card(in_practice(trip)) }
-
-fn wait(edit trip: Delivery, ticks: Int) {
-  for _ in 0..ticks { _ = trip.tick() }
-}
 
 // Runs to and fro on the doorstep, which builds pressure.
 fn pace(edit trip: Delivery, seconds: Int) {

@@ -1,4 +1,28 @@
+// The `pub` helpers are for other modules' tests too. They're here because only this file may set a
+// trip's bottle and clock.
 import ./town { Plan }
+
+pub fn wait(edit trip: Delivery, ticks: Int) {
+  for _ in 0..ticks { _ = trip.tick() }
+}
+
+// The courier stands on the doorstep, and below 100 psi the reading lasts for one more tick.
+pub fn on_doorstep_with(sips: Int, psi: Int, ticks_left: Ticks) -> Delivery {
+  var trip = at_the_door()
+  trip.stop()
+  trip.drain_to(sips)
+  trip.bottle.settle(max_psi * gas_per_psi)
+  trip.bottle.shake(psi * gas_per_psi + settling_per_tick)
+  trip.ticks_left = ticks_left
+  trip
+}
+
+// With no seconds left, it's the end of the minute that opens the bottle.
+pub fn served_with(sips: Int, psi: Int, seconds: Int) -> Delivery {
+  var trip = on_doorstep_with(sips, psi, ticks_left: max(seconds * 40, 1))
+  if seconds == 0 { wait(edit trip, 1) } else { trip.ring_bell() }
+  trip
+}
 
 // The courier can run off the first roof and land on the second.
 const step_down =
@@ -7,36 +31,46 @@ const step_down =
 const wide_alley =
   Town.new([Plan { gap: 0, width: 40, height: 12 }, Plan { gap: 30, width: 60, height: 12 }])
 
-fn Delivery.wait(edit self, ticks: Int) {
-  for _ in 0..ticks { _ = @tick() }
-}
-
 fn after_running(place: Town, ticks: Int) -> Delivery {
   var trip = Delivery.new(place)
   trip.run(:right)
-  trip.wait(ticks)
+  wait(edit trip, ticks)
   trip
 }
 
 fn at_the_door() -> Delivery { after_running(step_down, 146) }
+
+// This uses up soda without moving the courier or the clock.
+fn Delivery.drain_to(edit self, sips: Int) {
+  while @bottle.sips > sips {
+    @bottle.shake(10 * gas_per_psi)
+    _ = @bottle.blast()
+  }
+}
 
 fn Delivery.outcome(self) -> (Int, Int, Bool, Int) {
   Receipt { serving, tip: cents, .. } = @receipt() else panic("the trip isn't over")
   (serving.delivered, serving.sprayed, serving.has_erupted, cents)
 }
 
+// Returns the sips delivered and sprayed, the cents for the show, and the tip.
+fn paid(sips: Int, psi: Int, seconds: Int) -> (Int, Int, Int, Int) {
+  receipt = served_with(sips, psi, seconds).receipt() else panic("the trip isn't over")
+  (receipt.serving.delivered, receipt.serving.sprayed, receipt.for_the_show, receipt.tip)
+}
+
 test "running shakes the bottle, and standing settles it" {
   var trip = after_running(step_down, 40)
   expect trip.bottle.gauge() == 11
   trip.stop()
-  trip.wait(80)
+  wait(edit trip, 80)
   expect trip.bottle.gauge() == 3
 }
 
 test "a level jump is soft, and a long drop is hard" {
   var trip = Delivery.new(step_down)
   trip.jump()
-  trip.wait(29)
+  wait(edit trip, 29)
   expect trip.courier.is_on_ground and trip.bottle.gauge() == 10
   expect after_running(step_down, 69).bottle.gauge() == 11
   expect after_running(step_down, 70).bottle.gauge() == 22
@@ -45,9 +79,9 @@ test "a level jump is soft, and a long drop is hard" {
 test "a key that repeats gives one boost each half second" {
   var trip = after_running(step_down, 0)
   expect trip.loosen_cap() == 12
-  trip.wait(19)
+  wait(edit trip, 19)
   expect trip.loosen_cap() == 0 and trip.bottle.sips == 21
-  trip.wait(1)
+  wait(edit trip, 1)
   expect trip.loosen_cap() > 0 and trip.bottle.sips == 18
 }
 
@@ -55,7 +89,7 @@ test "a fall costs time and shakes the bottle, and then the courier is back on t
   var trip = after_running(wide_alley, 67)
   expect trip.stage == :in_alley(60) and trip.bottle.gauge() == 16
   expect trip.loosen_cap() == 0
-  trip.wait(60)
+  wait(edit trip, 60)
   expect trip.stage is :on_roofs and not trip.courier.is_running
   expect (trip.courier.column(), trip.courier.altitude(), trip.bottle.sips) == (14, 12, 24)
 }
@@ -66,17 +100,13 @@ test "a fall into an alley is a hard landing, even from a low roof" {
   var trip = after_running(place, 48)
   expect not trip.courier.is_on_ground
   before = trip.bottle.gauge()
-  trip.wait(20)
+  wait(edit trip, 20)
   expect trip.stage is :in_alley(_) and trip.bottle.gauge() > before
 }
 
 test "a jump that ends at its own height adds nothing, however light the bottle" {
   var trip = Delivery.new(step_down)
-  for _ in 0..each(0..8) {
-    trip.bottle.shake(10 * gas_per_psi)
-    _ = trip.bottle.blast()
-  }
-
+  trip.drain_to(24 - 3 * each(0..8))
   before = trip.bottle
   trip.jump()
   while trip.tick() is some(:flew) {}
@@ -88,13 +118,9 @@ test "a level jump that only just reaches the next roof adds nothing" {
     Town.new([Plan { gap: 0, width: 30, height: 22 }, Plan { gap: 11, width: 60, height: 22 }])
 
   var trip = Delivery.new(place)
-  for _ in 0..5 {
-    trip.bottle.shake(10 * gas_per_psi)
-    _ = trip.bottle.blast()
-  }
-
+  trip.drain_to(9)
   trip.run(:right)
-  trip.wait(8)
+  wait(edit trip, 8)
   before = trip.bottle
   trip.jump()
   while trip.tick() is some(:flew) {}
@@ -106,7 +132,7 @@ test "the bell only rings from the doorstep" {
   var trip = after_running(step_down, 145)
   trip.ring_bell()
   expect trip.receipt() is none
-  trip.wait(1)
+  wait(edit trip, 1)
   trip.ring_bell()
   expect trip.outcome() == (24, 0, false, 24 * (10 + 57))
 }
@@ -131,34 +157,6 @@ test "it's too late to give up once the bell has rung" {
   trip.ring_bell()
   trip.give_up()
   expect trip.outcome() == (24, 0, false, 24 * (10 + 57))
-}
-
-// The courier stands on the doorstep, and below 100 psi the reading lasts for one more tick.
-pub fn on_doorstep_with(sips: Int, psi: Int, ticks_left: Ticks) -> Delivery {
-  var trip = at_the_door()
-  trip.stop()
-  while trip.bottle.sips > sips {
-    trip.bottle.shake(10 * gas_per_psi)
-    _ = trip.bottle.blast()
-  }
-
-  trip.bottle.settle(max_psi * gas_per_psi)
-  trip.bottle.shake(psi * gas_per_psi + settling_per_tick)
-  trip.ticks_left = ticks_left
-  trip
-}
-
-// With no seconds left, it's the end of the minute that opens the bottle.
-pub fn served_with(sips: Int, psi: Int, seconds: Int) -> Delivery {
-  var trip = on_doorstep_with(sips, psi, ticks_left: max(seconds * 40, 1))
-  if seconds == 0 { trip.wait(1) } else { trip.ring_bell() }
-  trip
-}
-
-// Returns the sips delivered and sprayed, the cents for the show, and the tip.
-fn paid(sips: Int, psi: Int, seconds: Int) -> (Int, Int, Int, Int) {
-  receipt = served_with(sips, psi, seconds).receipt() else panic("the trip isn't over")
-  (receipt.serving.delivered, receipt.serving.sprayed, receipt.for_the_show, receipt.tip)
 }
 
 test paid {
@@ -195,14 +193,14 @@ test "whatever the player does, the courier stays in town and out of the walls" 
       :jump => trip.jump()
       :boost => _ = trip.loosen_cap()
       :ring => trip.ring_bell()
-      :wait(ticks) => trip.wait(ticks)
+      :wait(ticks) => wait(edit trip, ticks)
     }
 
     expect shop_width <= trip.courier.column() <= trip.town.door() - body_width
     expect trip.courier.y >= courier.floor_at(trip.town, trip.courier.x)
   }
 
-  trip.wait(2400)
+  wait(edit trip, 2400)
   (delivered, sprayed, _, _) = trip.outcome()
   expect delivered + sprayed == 24
 }
