@@ -5,7 +5,7 @@ import ./bookings { Booking }
 import ./courier { Direction }
 import ./delivery { Delivery, Receipt, is_hard_landing }
 import ./ending { Ending }
-import ./records { Records }
+import ./record_book { RecordBook }
 import ./routes { Route }
 import ./shift { Shift, last_number }
 import ./splashes { Splashes }
@@ -57,10 +57,7 @@ pub type App {
   pub readonly screen: Screen = :briefing,
   pub readonly splashes: Splashes = Splashes.new(),
   pub readonly has_quit: Bool = false,
-  pub records: Records = Records.new(),
-  // These say that the records have to be saved now, and why that failed the last time.
-  pub is_save_due: Bool = false,
-  pub save_problem: Text? = none,
+  pub book: RecordBook = RecordBook {},
 }
   // The screen is always true to the job and the trip.
   claim @screen.fits(@job, @trip)
@@ -73,14 +70,9 @@ fn App.take_order(edit self, take job: Job) {
   // Every try gets a full bottle and a full minute, which hasn't started yet.
   claim @trip.bottle.sips == 24 and @trip.ticks_left == 60 * 40 and @screen is :briefing
   claim @job == job and @trip.receipt() is none
-  claim identical(@records, old @records) and @is_save_due == old @is_save_due
+  claim identical(@book, old @book)
 
-  self = App {
-    ..App.new(job),
-    records: @records,
-    is_save_due: @is_save_due,
-    save_problem: @save_problem,
-  }
+  self = App { ..App.new(job), book: @book }
 }
 
 pub fn App.set_off(edit self) {
@@ -108,7 +100,7 @@ pub fn App.steer(edit self, control: Control) {
 }
 
 pub fn App.ring_bell(edit self) {
-  claim @job == old @job and @records.keeps(old @records)
+  claim @job == old @job and @book.records.keeps(old @book.records)
   claim if old @screen is :racing { @has_noted_result() } else { identical(self, old self) }
 
   if @screen is not :racing { return }
@@ -139,7 +131,7 @@ pub fn App.is_moving(self) -> Bool {
 
 pub fn App.tick(edit self) {
   claim @trip.ticks_left == old @trip.ticks_left - if old @screen is :racing { 1 } else { 0 }
-  claim @job == old @job and @records.keeps(old @records)
+  claim @job == old @job and @book.records.keeps(old @book.records)
   claim if not (old @trip).is_over() { @has_noted_result() }
 
   @splashes.tick()
@@ -174,7 +166,7 @@ pub fn App.move_on(edit self) {
       }
   }
 
-  claim @records.keeps(old @records)
+  claim @book.records.keeps(old @book.records)
   claim if @trip.is_over() and not (old @trip).is_over() { @has_noted_result() }
 
   match (@screen, @job) {
@@ -236,7 +228,7 @@ fn App.grant(edit self, request: Request) {
 
 // A shift's order gets one try, so there it's the whole shift that starts again.
 fn App.restart(edit self) {
-  claim identical(@records, old @records)
+  claim identical(@book, old @book)
   claim if old @job is :shift(was) {
     @job is :shift(now) and now.orders == was.orders and now.receipts(@trip.receipt()).is_empty()
   }
@@ -251,14 +243,14 @@ fn App.restart(edit self) {
 spec fn App.has_noted_result(self) -> Bool {
   receipt = @trip.receipt() else return true
   match @job {
-    :practice(route) => @is_save_due and @records.best_tip(route) >= receipt.tip
+    :practice(route) => @book.saving is :due and @book.records.best_tip(route) >= receipt.tip
     :shift(shift) if shift.earlier.size == 4 => {
       total = shift.earlier.sum(each => each.tip) + receipt.tip
-      @is_save_due
-        and @records.best_total(shift.number) is some(best)
+      @book.saving is :due
+        and @book.records.best_total(shift.number) is some(best)
         and best >= total
         and (total * 10 + 9 < 9 * shift.orders.sum(order => order.par)
-          or @records.has_won(shift.number))
+          or @book.records.has_won(shift.number))
     }
     :shift(_) => true
   }
@@ -266,23 +258,26 @@ spec fn App.has_noted_result(self) -> Bool {
 
 // Everything that can end a trip calls this, so a record doesn't wait for the receipt.
 fn App.note_result(edit self) {
-  claim @has_noted_result() and @records.keeps(old @records)
+  claim @has_noted_result() and @book.records.keeps(old @book.records)
 
   // A shift's tips never count as practice, and one that hasn't ended records nothing.
   claim if @job is :shift(shift) {
-    (every route: Route { @records.best_tip(route) == (old @records).best_tip(route) })
-      and ((shift.earlier.size == 4 and @trip.is_over()) or identical(@records, old @records))
+    (every route: Route {
+      @book.records.best_tip(route) == (old @book.records).best_tip(route)
+    })
+      and ((shift.earlier.size == 4 and @trip.is_over())
+        or identical(@book.records, old @book.records))
   }
 
   receipt = @trip.receipt() else return
   match @job {
-    :practice(route) => @records.note_tip(route, receipt.tip)
+    :practice(route) => @book.records.note_tip(route, receipt.tip)
     :shift(shift) => {
       if not shift.is_on_last_order() { return }
       total = shift.total(receipt)
-      @records.note_shift(shift.number, total, shift.is_won_by(total))
+      @book.records.note_shift(shift.number, total, shift.is_won_by(total))
     }
   }
 
-  @is_save_due = true
+  @book.saving = :due
 }

@@ -17,10 +17,10 @@ const game_title = "SHAKEN SODA DELIVERY"
 
 pub fn draw(edit frame: Frame, state: App) {
   (title, lines) = words(state) else return
-  warning: List<Text> = if state.save_problem is none {
-    []
-  } else {
+  warning: List<Text> = if state.book.saving is :failed(_) {
     ["Records aren't being saved."]
+  } else {
+    []
   }
 
   // After a trip, a card keeps clear of the door, on the right, and otherwise of the shop.
@@ -37,13 +37,14 @@ pub fn draw(edit frame: Frame, state: App) {
 fn words(state: App) -> (Text, List<Text>)? {
   match state.screen {
     :briefing => match state.job {
-      :practice(route) => (game_title, practice_lines(route, state.records))
-      :shift(shift) => ("{game_title}: SHIFT {shift.number}", shift_lines(shift, state.records))
+      :practice(route) => (game_title, practice_lines(route, state.book.records))
+      :shift(shift) =>
+        ("{game_title}: SHIFT {shift.number}", shift_lines(shift, state.book.records))
     }
     :racing | :ending(_, _) => none
     :paused => ("PAUSED", ["The clock and the gauge are waiting."])
     :receipt(receipt) => (verdict(state, receipt), receipt_lines(state, receipt))
-    :summary(shift, last) => summary(shift, last, state.records)
+    :summary(shift, last) => summary(shift, last, state.book.records)
     :question(request, _) =>
       (question_title(request), ["This shift will be lost.", "", "Y goes ahead. P goes back."])
   }
@@ -151,7 +152,7 @@ fn receipt_lines(state: App, receipt: Receipt) -> List<Text> {
 
   lines.extend(["", entry("TIP", dollars(receipt.tip))])
   match state.job {
-    :practice(route) => lines.push(entry("Best here", dollars(state.records.best_tip(route))))
+    :practice(route) => lines.push(entry("Best here", dollars(state.book.records.best_tip(route))))
     :shift(shift) => lines.extend([
       entry("Par", dollars(shift.order().par)),
       entry("Shift total", dollars(shift.total(receipt))),

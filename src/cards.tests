@@ -193,7 +193,7 @@ test "with every line that it can have, each of a shift's cards fits 80 by 24" {
   }
 
   var state = app_on_receipt(:shift(shift), trip)
-  state.save_problem = "it's full"
+  state.book.saving = :failed("it's full")
   match each("receipt", "summary", "order") {
     "summary" => state.move_on()
     "order" => state.request(:restart)

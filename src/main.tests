@@ -60,8 +60,8 @@ test "the next run shows the dollar for an eruption at the end of the minute as 
   trip = on_doorstep_with(sips: 21, psi: 60, ticks_left: 1)
   var earlier = racing_app(:practice(:morning), trip)
   earlier.tick()
-  expect earlier.trip.receipt()?.for_the_show == 60 and earlier.is_save_due
-  sync_records(edit earlier, "records")
+  expect earlier.trip.receipt()?.for_the_show == 60 and earlier.book.saving is :due
+  earlier.book.save("records")
 
   Env.arguments = ["--records", "records"]
   Stdin.after(1s, "q")

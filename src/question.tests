@@ -81,7 +81,7 @@ test "Q in the middle of a jump on order 5 asks first, and P goes on with the ju
   game.make_clean_run()
   expect game.card_values(["TIP", "Shift total"]) == ["$3.06", "$23.04"]
   game.press("q")
-  expect game.session.has_quit() and game.app.records.best_total(42) == 2304
+  expect game.session.has_quit() and game.app.book.records.best_total(42) == 2304
 }
 
 test "R and T ask from a receipt, a card or a pause, and Y goes ahead" {
@@ -111,7 +111,7 @@ test "R and T ask from a receipt, a card or a pause, and Y goes ahead" {
 
   game.press("ry")
   expect game.screen().contains("SHIFT 42") and game.screen().contains("Order 1 of 5")
-  expect game.card_values(["Total so far"]) == ["$0.00"] and game.app.records == Records.new()
+  expect game.card_values(["Total so far"]) == ["$0.00"] and game.app.book.records == Records.new()
   game.press("q")
   expect game.session.has_quit()
 }
@@ -174,6 +174,6 @@ test "whatever is pressed while a question waits, backing out of it changes noth
   game.press(each("p", "P"))
   after = game.app
   expect game.progress() == (before.job, before.trip, before.screen)
-  expect after.records == before.records
+  expect after.book.records == before.book.records
   expect after.splashes.drops == before.splashes.drops and not game.session.has_quit()
 }

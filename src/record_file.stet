@@ -8,6 +8,8 @@ import ./records { Records }
 // The screen is frozen while the game waits for another to finish saving.
 const longest_wait = 2s
 
+// `io.update` saves whatever its closure returns, so failing with this is the only way to leave a
+// missing file missing. It's still worth calling, since it finds out if the folder can be written.
 type NothingToSave {}
 
 pub fn default_path() -> Path? {
@@ -25,7 +27,7 @@ pub fn sync(path: Path, edit records: Records) {
     load(path, edit records)
     check_writable(path)
     io.update(path, wait: longest_wait, contents => updated(contents, edit records))
-  }) catch NothingToSave {} {}
+  }) catch NothingToSave {} {}  // All is well, and the file can wait for its first record.
 }
 
 // This comes first, so that the records in a file that can't be written are still shown.

@@ -49,7 +49,7 @@ test "a shift's best total only rises, and its win counts once" {
     game.press("r")
   }
 
-  expect Route.all.all(route => game.app.records.best_tip(route) == 0)
+  expect Route.all.all(route => game.app.book.records.best_tip(route) == 0)
 }
 
 test "the fifth order ends a shift however it ends, and practice cards count the wins" {
@@ -60,9 +60,9 @@ test "the fifth order ends a shift however it ends, and practice cards count the
   }
 
   game.press("ds")
-  expect game.app.records == Records.new()
+  expect game.app.book.records == Records.new()
   if each(true, false) { game.press("pn") } else { game.skip(2400) }
-  expect game.app.records.best_total(9) == 4 * 24 * 60
+  expect game.app.book.records.best_total(9) == 4 * 24 * 60
 
   game.next_order()
   game.press("n")

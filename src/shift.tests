@@ -62,7 +62,7 @@ test "an eruption adds its halved tip to the total, and R then starts again with
 
   game.press("ry")
   expect game.screen().contains("SHIFT 9") and game.screen().contains("Order 1 of 5")
-  expect game.card_values(["Total so far"]) == ["$0.00"] and game.app.records == Records.new()
+  expect game.card_values(["Total so far"]) == ["$0.00"] and game.app.book.records == Records.new()
 }
 
 // Each step is a choice of keys, and a number of ticks to let pass.
@@ -90,7 +90,7 @@ test "whatever keys are pressed, a shift's total is the tips of its trips" (step
     if game.app.trip.receipt() is some(receipt) and not was_over { tips.push(receipt.tip) }
     was_over = game.app.trip.is_over()
     if tips.size == 5 { best = max(best else 0, tips.sum()) }
-    expect game.app.records.best_total(9) == best
+    expect game.app.book.records.best_total(9) == best
 
     total = dollars(tips.sum())
     match game.app.screen {
