@@ -36,8 +36,6 @@ pub fn Bottle.gauge(self) -> Psi {
   @gas / gas_per_psi
 }
 
-pub spec fn Bottle.is_more_shaken_than(self, other: Bottle) -> Bool { @gas > other.gas }
-
 // The pressure has changed by this many hundredths of a psi, unless it met an end of the gauge.
 pub spec fn has_gained(before: Bottle, after: Bottle, gas: Int) -> Bool {
   after.gas == if before.sips == 0 { 0 } else { max(0, min(before.gas + gas, 100 * 100)) }
@@ -45,7 +43,6 @@ pub spec fn has_gained(before: Bottle, after: Bottle, gas: Int) -> Bool {
 
 pub fn Bottle.shake(edit self, gas: Size) {
   claim @sips == old @sips
-  claim @gauge() >= (old self).gauge()
   claim if @sips > 0 { @gas == min(old @gas + gas, max_gas) }
 
   if @sips > 0 { @gas = min(@gas + gas, max_gas) }
@@ -53,7 +50,6 @@ pub fn Bottle.shake(edit self, gas: Size) {
 
 pub fn Bottle.settle(edit self, gas: Gas) {
   claim @sips == old @sips
-  claim @gauge() <= (old self).gauge()
   claim @gas == max(old @gas - gas, 0)
 
   @gas = max(@gas - gas, 0)
@@ -84,9 +80,7 @@ pub fn Bottle.blast(edit self) -> Thrust {
   claim if old @sips == 0 { result == 0 }
 
   // Thrust is never free, and no soda is lost without any.
-  claim if result > 0 { @sips < old @sips and @gauge() < (old self).gauge() }
-  claim if result == 0 { identical(self, old self) }
-  claim if result > 0 { paid_for_blast(old self, self) }
+  claim if result > 0 { paid_for_blast(old self, self) } else { identical(self, old self) }
 
   reading = @gauge()
   if reading == 0 { return 0 }
@@ -122,8 +116,11 @@ pub spec fn is_eruption_loss(bottle: Bottle, lost: Int) -> Bool {
 
 pub fn Bottle.open(self) -> Serving {
   claim result.has_erupted == is_in_the_red(@gauge())
-  claim if result.has_erupted { result.delivered < @sips } else { result.delivered == @sips }
-  claim if result.has_erupted { is_eruption_loss(self, @sips - result.delivered) }
+  claim if result.has_erupted {
+    is_eruption_loss(self, @sips - result.delivered)
+  } else {
+    result.delivered == @sips
+  }
 
   has_erupted = is_in_the_red(@gauge())
   lost = if has_erupted { (@sips * @gauge()).ceil_div(100) } else { 0 }

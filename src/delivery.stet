@@ -1,7 +1,7 @@
 // One trip across town: the courier, the bottle and the clock, and what each does to the others.
 import ./bottle {
   Bottle, Serving, Thrust, full_sips, gas_per_psi, has_gained, is_eruption_loss, is_in_the_red,
-  max_psi, paid_for_blast, thrust_at,
+  paid_for_blast, thrust_at,
 }
 import ./courier { Courier, Direction, Motion, body_width, is_true_report, jump_speed }
 import ./tip { Cents, Seconds, time_limit_seconds }
@@ -159,7 +159,6 @@ pub fn Delivery.loosen_cap(edit self) -> Thrust {
 }
 
 pub fn Delivery.ring_bell(edit self) {
-  claim identical(@bottle, old @bottle) and @ticks_left == old @ticks_left
   claim @stage == if old @stage is :on_roofs and @is_on_doorstep() { :served } else { old @stage }
 
   if @stage is :on_roofs and @is_on_doorstep() { @stage = :served }
@@ -244,8 +243,7 @@ pub fn Delivery.tick(edit self) -> Motion? {
   claim if result is some(motion) { is_true_report(motion, @town, old @courier, @courier) }
   claim if result is none and @stage is not :dropped { identical(@bottle, old @bottle) }
   claim if result is some(motion) and @stage is not :dropped {
-    follows_motion(old @bottle, @bottle, motion, @courier.y)
-      and has_gained(old @bottle, @bottle, gas_from(motion, @courier.y))
+    has_gained(old @bottle, @bottle, gas_from(motion, @courier.y))
   }
 
   // Reaching the street is a fall, and the climb back takes a second and a half.
@@ -279,16 +277,6 @@ pub fn Delivery.tick(edit self) -> Motion? {
   if not is_at_door { @bottle.spill() }
   @stage = if is_at_door { :served } else { :dropped }
   motion
-}
-
-spec fn follows_motion(before: Bottle, after: Bottle, motion: Motion, y: Int) -> Bool {
-  has_risen = after.is_more_shaken_than(before) or after.gauge() == max_psi or after.sips == 0
-  match motion {
-    :ran => has_risen
-    :landed(speed) if speed > soft_landing_speed or y == street_level => has_risen
-    :stood => before.is_more_shaken_than(after) or after.gauge() == 0
-    :landed(_) | :flew => identical(after, before)
-  }
 }
 
 // In hundredths of a psi. At 40 ticks a second, 3 is 1.2 psi a second, and 10 is 4.

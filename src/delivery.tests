@@ -1,5 +1,6 @@
 // The `pub` helpers are for other modules' tests too. They're here because only this file may set a
 // trip's bottle and clock.
+import ./bottle { max_psi }
 import ./town { Plan }
 
 pub fn wait(edit trip: Delivery, ticks: Int) {

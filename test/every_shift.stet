@@ -31,11 +31,6 @@ fn main() {
   })
 
   // A number has to keep its shift, or totals and records can't be compared.
-  all_pars = shifts.sum(shift => shift.total_par())
-  if all_pars != 24_370_575 {
-    panic("the shifts have changed: their pars add up to {all_pars}")
-  }
-
   found = fingerprint(shifts)
   if found != "972e1284d11646a5d6670abae27ea5f23c16c3cda2717bf7132a7edca7903c93" {
     panic("the shifts have changed: their fingerprint is {found}")
