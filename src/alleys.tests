@@ -6,7 +6,7 @@ fn alley(gap: Int, rise: Int, sign: Psi?) -> Town {
   width = farthest_landing(rise, sign) - gap
   Town.new([
     Plan { gap: 0, width: 40, height: u8(height) },
-    Plan { gap: u8(gap), width: u8(width), height: u8(height + rise), boost: sign },
+    Plan { gap: u8(gap), width: u8(width), height: u8(height + rise), sign_psi: sign },
     Plan { gap: 100, width: 30, height: 8 },
   ])
 }

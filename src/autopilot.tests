@@ -26,7 +26,7 @@ pub fn Autopilot.choose(self, trip: Delivery) -> Move {
   for index, building in trip.town.buildings {
     if building.chimney_left is some(left) and left - heel == @lead + 5 { return :jump }
     if building.right - heel == @lead + 1 and trip.town.buildings.get(index + 1) is some(next) {
-      return if next.boost is none { :jump } else { :boost }
+      return if next.sign_psi is none { :jump } else { :boost }
     }
   }
 

@@ -49,7 +49,7 @@ pub fn run_to_doorstep(town: Town, lead: Lead) -> Delivery? {
 
     next = town.buildings.get(index + 1) else break
     if not run_to(edit trip, building.right - 1 - lead) { return none }
-    if next.boost is some(reading) {
+    if next.sign_psi is some(reading) {
       if trip.bottle.gauge() < reading or trip.loosen_cap() == 0 { return none }
     } else {
       trip.jump()

@@ -37,6 +37,6 @@ test "a run isn't clean with a fall, a stop or a yellow sign" {
 
   // The gauge reads 12 at the edge.
   reading = each(12, 13)
-  place = two_roofs(Plan { gap: 8, width: 80, height: 10, boost: reading })
+  place = two_roofs(Plan { gap: 8, width: 80, height: 10, sign_psi: reading })
   expect run_to_doorstep(place, 0)?.bottle.sips == if reading == 12 { 21 } else { none }
 }

@@ -181,7 +181,7 @@ pub fn Delivery.receipt(self) -> Receipt? {
       and (receipt.serving.delivered == @bottle.sips) == not receipt.serving.has_erupted
       and receipt.serving.has_erupted == is_in_the_red(@bottle.gauge())
       and receipt.tip - receipt.for_the_show
-        == tip.tip(receipt.serving.delivered, @seconds_left(), receipt.serving.has_erupted)
+        == tip.for_the_soda(receipt.serving.delivered, @seconds_left(), receipt.serving.has_erupted)
   }
 
   // Only an eruption earns anything for the show, and a dropped bottle earns nothing at all.
@@ -203,7 +203,7 @@ pub fn Delivery.receipt(self) -> Receipt? {
   if not @is_over() { return none }
 
   serving = @bottle.open()
-  earned = tip.tip(serving.delivered, @seconds_left(), serving.has_erupted)
+  earned = tip.for_the_soda(serving.delivered, @seconds_left(), serving.has_erupted)
   for_the_show = if serving.has_erupted {
     tip.for_the_show(earned, @bottle.sips, @seconds_left())
   } else {

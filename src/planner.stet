@@ -89,7 +89,7 @@ fn signed_roof(edit rng: Rng, near: Int, sign: Psi) -> Plan? {
   gap = try rng.choice(widths)
   landing = alleys.farthest_landing(height - near, sign) - gap
   width = max(landing, narrowest_roof) + rng.below(20)
-  Plan { gap: u8(gap), width: u8(width), height: u8(height), boost: sign }
+  Plan { gap: u8(gap), width: u8(width), height: u8(height), sign_psi: sign }
 }
 
 // The reading for a sign at the end of these roofs. It's found by a run to a doorstep that's there.

@@ -8,7 +8,7 @@ test "a route has its signs just where they're needed, and a clean run earns its
 ) {
   var rng = random.new(seed)
   (place, par) = draw_route(edit rng, signs)
-  expect place.buildings.count(building => building.boost is not none) == signs
+  expect place.buildings.count(building => building.sign_psi is not none) == signs
   for index in 1..place.buildings.size { expect check_alley(place, index) succeeds }
   for lead in 0..=4 { expect check_par(place, signs, par, lead) succeeds }
 }
@@ -28,7 +28,7 @@ test "heights, widths, chimneys and the places of the signs all vary" {
     for index, building in buildings {
       heights.add(building.height)
       widths.add(building.right - building.left)
-      if building.boost is not none { places.add(index) }
+      if building.sign_psi is not none { places.add(index) }
     }
   }
 

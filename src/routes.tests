@@ -44,7 +44,7 @@ test "a sign's reading is enough, and a plain jump will do just where there's no
   for index in 1..place.buildings.size {
     for lead in 0..4 {
       for sips in 0..=24 by 3 {
-        sign = place.buildings[index].boost
+        sign = place.buildings[index].sign_psi
         expect clears(place, index, lead, sign else 0, sips)
         expect clears(place, index, lead, 0, sips) == (sign is none)
       }
@@ -56,7 +56,7 @@ test "no reading above a sign's falls short, and up to 30 psi more still lands o
   place = each(Route.all).town()
   (lead, sips) = (each(0..5), 3 * each(0..8))
   for index, building in place.buildings {
-    sign = building.boost else continue
+    sign = building.sign_psi else continue
     for reading in sign..=100 {
       expect leap(place, index, lead, reading, sips).column() + body_width > building.left
       if reading <= sign + 30 { expect clears(place, index, lead, reading, sips) }

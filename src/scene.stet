@@ -65,7 +65,7 @@ fn draw_town(edit view: Picture, place: Town, palette: Palette) {
     draw_building(edit view, building, index, palette)
     if place.buildings.get(index + 1) is some(next) {
       view.stamp((building.right + next.left) / 2 - 3, 0, art.trash_heap, ink_of)
-      if next.boost is not none { draw_launch_strip(edit view, building) }
+      if next.sign_psi is not none { draw_launch_strip(edit view, building) }
     }
   }
 
@@ -139,7 +139,7 @@ fn draw_splashes(edit view: Picture, splashes: Splashes, place: Town) {
 
 fn draw_labels(edit frame: Frame, view: Picture, trip: Delivery) {
   for index, building in trip.town.buildings {
-    if trip.town.buildings.get(index + 1)?.boost is some(needed) {
+    if trip.town.buildings.get(index + 1)?.sign_psi is some(needed) {
       // The sign turns green once the gauge reads enough.
       background = if trip.bottle.gauge() >= needed { Ink(120) } else { art.yellow_ink }
       look = style(art.black_ink, background)

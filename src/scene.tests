@@ -68,10 +68,10 @@ test "just the edges that take a boost have a sign, and orange on their last two
   var trip = Delivery.new(route.town())
   for index in 1..buildings.size {
     play_until(edit trip, buildings[index - 1].right - 1)
-    (sight, boost) = (look(route, trip, zoom), buildings[index].boost)
-    expect sight.sign() == boost.map(reading => (" BOOST {reading} psi ", green))
+    (sight, sign_psi) = (look(route, trip, zoom), buildings[index].sign_psi)
+    expect sight.sign() == sign_psi.map(reading => (" BOOST {reading} psi ", green))
     for ahead in -19..=0 {
-      expect sight.roof(ahead) == if boost is not none and ahead > -2 { orange } else { roof }
+      expect sight.roof(ahead) == if sign_psi is not none and ahead > -2 { orange } else { roof }
     }
 
     expect sight.roof(1) != orange and sight.roof(1) != roof
@@ -106,7 +106,7 @@ test "a sign is green from its reading up, and a boost with a foot on its strip 
   buildings = route.town().buildings
   var trip = Delivery.new(route.town())
   for index, building in buildings {
-    if building.boost is none { continue }
+    if building.sign_psi is none { continue }
     play_until(edit trip, buildings[index - 1].right - 1 - lead)
     if not looks_on_strip(route, trip) {
       // The player has at least four pixels in which to press B.
@@ -162,9 +162,9 @@ test "a shift's order is drawn at its own time of day, with a green sign just at
   buildings = order.town.buildings
   for index in 1..buildings.size {
     play_until(edit trip, buildings[index - 1].right - 1)
-    (sight, boost) = (look_at(racing_app(job, trip)), buildings[index].boost)
-    expect sight.sign() == boost.map(reading => (" BOOST {reading} psi ", green))
-    expect (sight.roof(0) == orange) == (boost is not none)
+    (sight, sign_psi) = (look_at(racing_app(job, trip)), buildings[index].sign_psi)
+    expect sight.sign() == sign_psi.map(reading => (" BOOST {reading} psi ", green))
+    expect (sight.roof(0) == orange) == (sign_psi is not none)
     expect sight.roof(-10) == :numbered(art.palette(order.booking.time_of_day).roof)
   }
 }

@@ -11,7 +11,7 @@ test "the goal is nine tenths of the pars, rounded down, and reaching it wins" {
 
 test "each order has one more sign than the last, and another customer" (number: ShiftNumber) {
   orders = Shift.new(number).orders
-  signs = orders.map(order => order.town.buildings.count(building => building.boost is not none))
+  signs = orders.map(order => order.town.buildings.count(building => building.sign_psi is not none))
   expect signs == [1, 2, 3, 4, 5]
   expect Set.of(orders.map(order => order.booking.customer)).size == 5
 }

@@ -11,10 +11,10 @@ pub const shop_width = 14
 pub const flat_width = 20
 
 // One building in a route. `gap` is the width of the alley before it. If it takes a boost to get
-// there, `boost` is the reading for the sign. `chimney` is measured from the roof's left edge.
-pub data Plan { gap: u8, width: u8, height: u8, boost: Psi? = none, chimney: u8? = none }
+// there, `sign_psi` is the reading on the sign. `chimney` is measured from the roof's left edge.
+pub data Plan { gap: u8, width: u8, height: u8, sign_psi: Psi? = none, chimney: u8? = none }
 
-pub data Building { left: Int, right: Int, height: Int, boost: Psi?, chimney_left: Int? }
+pub data Building { left: Int, right: Int, height: Int, sign_psi: Psi?, chimney_left: Int? }
 
 pub type Town { pub readonly buildings: List<Building>, skyline: List<u16> }
 
@@ -31,7 +31,13 @@ pub fn Town.new(plans: [Plan]) -> Town {
     }
 
     right = skyline.size
-    buildings.push(Building { left, right, height: plan.height, boost: plan.boost, chimney_left })
+    buildings.push(Building {
+      left,
+      right,
+      height: plan.height,
+      sign_psi: plan.sign_psi,
+      chimney_left,
+    })
   }
 
   Town { buildings, skyline }

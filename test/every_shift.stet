@@ -45,7 +45,7 @@ fn fingerprint(shifts: [Shift]) -> Text {
     for order in shift.orders {
       hash.add("par {order.par}\n")
       for roof in order.town.buildings {
-        (sign, chimney) = (roof.boost else 0, roof.chimney_left else 0)
+        (sign, chimney) = (roof.sign_psi else 0, roof.chimney_left else 0)
         hash.add("{roof.left} {roof.right} {roof.height} {sign} {chimney}\n")
       }
     }
@@ -80,7 +80,7 @@ fn note_alleys(edit tightest: Map<Shape, Sample>, place: Town, number: ShiftNumb
         :chimney_after => (far.chimney_left else continue) - far.left
       }
 
-      shape = Shape { gap, rise, sign: far.boost, measure }
+      shape = Shape { gap, rise, sign: far.sign_psi, measure }
       if tightest.get(shape) is some(sample) and sample.room <= room { continue }
       tightest[shape] = Sample { room, number, order, index }
     }

@@ -44,7 +44,7 @@ fn is_on_roof(place: Town, index: Int, runner: Courier) -> Bool {
 pub fn check_alley(place: Town, index: Int) {
   (near, far) = (place.buildings[index - 1], place.buildings[index])
   for sips in 0..=24 by 3 {
-    sign = far.boost else {
+    sign = far.sign_psi else {
       for runner in take_offs(place, near.right - 6 - stride, sips) {
         if not is_on_roof(place, index, leap(place, runner, sips, 0)) {
           fail BrokenRule { rule: "a jump from {runner.x} with {sips} sips has to get across" }
@@ -102,7 +102,7 @@ pub fn play(place: Town, lead: Int, timing: Timing) -> CleanRun {
     if heel == roof.right - 1 - lead and is_on_time(trip, timing) {
       index += 1
       if not trip.courier.is_on_ground { fail BrokenRule { rule: "it has to land before an edge" } }
-      if place.buildings[index].boost is some(sign) {
+      if place.buildings[index].sign_psi is some(sign) {
         if trip.bottle.gauge() < sign { has_met_yellow_sign = true }
         _ = trip.loosen_cap()
         boosts += 1
