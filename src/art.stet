@@ -9,6 +9,8 @@ pub const black_ink: Ink = 16
 pub const white_ink: Ink = 231
 pub const red_ink: Ink = 196
 pub const yellow_ink: Ink = 220
+pub const light_green_ink: Ink = 120
+pub const brick_ink: Ink = 124
 pub const metal_ink: Ink = 245
 pub const street_ink: Ink = 235
 

@@ -15,16 +15,16 @@ import ./tip { Cents, cents_per_sip, dollars }
 const card_width = 46
 const game_title = "SHAKEN SODA DELIVERY"
 
-pub fn draw(edit frame: Frame, state: App) {
-  (title, lines) = words(state) else return
-  warning: List<Text> = if state.book.saving is :failed(_) {
+pub fn draw(edit frame: Frame, app: App) {
+  (title, lines) = words(app) else return
+  warning: List<Text> = if app.book.saving is :failed(_) {
     ["Records aren't being saved."]
   } else {
     []
   }
 
   // After a trip, a card keeps clear of the door, on the right, and otherwise of the shop.
-  column = if state.trip.is_over() {
+  column = if app.trip.is_over() {
     frame.columns / 2 - card_width + 7
   } else {
     min(frame.columns / 3, frame.columns - card_width)
@@ -34,17 +34,16 @@ pub fn draw(edit frame: Frame, state: App) {
 }
 
 // Returns the title and the lines of the card that's showing.
-fn words(state: App) -> (Text, List<Text>)? {
-  match state.screen {
-    :briefing => match state.job {
-      :practice(route) => (game_title, practice_lines(route, state.book.records))
-      :shift(shift) =>
-        ("{game_title}: SHIFT {shift.number}", shift_lines(shift, state.book.records))
+fn words(app: App) -> (Text, List<Text>)? {
+  match app.screen {
+    :briefing => match app.job {
+      :practice(route) => (game_title, practice_lines(route, app.book.records))
+      :shift(shift) => ("{game_title}: SHIFT {shift.number}", shift_lines(shift, app.book.records))
     }
     :racing | :ending(_, _) => none
     :paused => ("PAUSED", ["The clock and the gauge are waiting."])
-    :receipt(receipt) => (verdict(state, receipt), receipt_lines(state, receipt))
-    :summary(shift, last) => summary(shift, last, state.book.records)
+    :receipt(receipt) => (verdict(app, receipt), receipt_lines(app, receipt))
+    :summary(shift, last) => summary(shift, last, app.book.records)
     :question(request, _) =>
       (question_title(request), ["This shift will be lost.", "", "Y goes ahead. P goes back."])
   }
@@ -114,9 +113,9 @@ fn order_lines(booking: Booking, position: Int, count: Int) -> List<Text> {
   ]
 }
 
-fn verdict(state: App, receipt: Receipt) -> Str {
-  if state.trip.stage is :dropped {
-    has_given_up = state.trip.ticks_left > 0
+fn verdict(app: App, receipt: Receipt) -> Str {
+  if app.trip.stage is :dropped {
+    has_given_up = app.trip.ticks_left > 0
     return if has_given_up {
       "YOU GAVE UP AND DROPPED THE BOTTLE."
     } else {
@@ -128,11 +127,11 @@ fn verdict(state: App, receipt: Receipt) -> Str {
   if receipt.serving.delivered == 0 { "NOT A DROP LEFT." } else { "PSSHT. DELIVERED!" }
 }
 
-fn receipt_lines(state: App, receipt: Receipt) -> List<Text> {
-  (trip, serving) = (state.trip, receipt.serving)
+fn receipt_lines(app: App, receipt: Receipt) -> List<Text> {
+  (trip, serving) = (app.trip, receipt.serving)
   remark = if trip.stage is :dropped { "Forget it. I'll have tea." } else { remark_on(serving) }
   var lines: List<Text> = [
-    "{state.job.booking().customer}:",
+    "{app.job.booking().customer}:",
     "\"{remark}\"",
     "",
     entry("Delivered", serving.delivered.with_noun("sip", "sips")),
@@ -151,8 +150,8 @@ fn receipt_lines(state: App, receipt: Receipt) -> List<Text> {
   }
 
   lines.extend(["", entry("TIP", dollars(receipt.tip))])
-  match state.job {
-    :practice(route) => lines.push(entry("Best here", dollars(state.book.records.best_tip(route))))
+  match app.job {
+    :practice(route) => lines.push(entry("Best here", dollars(app.book.records.best_tip(route))))
     :shift(shift) => lines.extend([
       entry("Par", dollars(shift.order().par)),
       entry("Shift total", dollars(shift.total(receipt))),

@@ -6,15 +6,15 @@ import ./town { Plan, Town }
 // The trip starts on the doorstep, so the bell can be rung at any time.
 const next_door = Town.new([Plan { gap: 0, width: 45, height: 10 }])
 
-fn drawn(state: App) -> Text {
+fn drawn(app: App) -> Text {
   var frame = Frame.new((80, 21))
-  draw(edit frame, state)
+  draw(edit frame, app)
   frame.text()
 }
 
 // Returns the card's lines, without the blank ones.
-fn card(state: App) -> List<Text> {
-  drawn(state).lines().map(line => Text(line.trim())).filter(line => not line.is_empty())
+fn card(app: App) -> List<Text> {
+  drawn(app).lines().map(line => Text(line.trim())).filter(line => not line.is_empty())
 }
 
 fn in_practice(trip: Delivery) -> App { app_on_receipt(:practice(:morning), trip) }
@@ -192,16 +192,16 @@ test "with every line that it can have, each of a shift's cards fits 80 by 24" {
     shift = shift.after(trip.receipt() else panic("it didn't ring"))
   }
 
-  var state = app_on_receipt(:shift(shift), trip)
-  state.book.saving = :failed("it's full")
+  var app = app_on_receipt(:shift(shift), trip)
+  app.book.saving = :failed("it's full")
   match each("receipt", "summary", "order") {
-    "summary" => state.move_on()
-    "order" => state.request(:restart)
+    "summary" => app.move_on()
+    "order" => app.request(:restart)
     else => {}
   }
 
-  (title, lines) = words(state) else panic("there's no card")
+  (title, lines) = words(app) else panic("there's no card")
   expect lines.all(line => line.size <= 42)
-  expect card(state)
+  expect card(app)
     == [title] + lines.filter(line => not line.is_empty()) + ["Records aren't being saved."]
 }

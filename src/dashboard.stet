@@ -2,6 +2,7 @@
 import extra/term_ui as ui
 import extra/tui { Frame, Style }
 import ./app { App }
+import ./art
 import ./bottle { Psi, Sips, eruption_psi, is_in_the_red, max_psi }
 import ./delivery { Delivery }
 
@@ -12,7 +13,7 @@ const map_width = 16
 const plain = Style {}
 const faint = Style { dim: true }
 const alarm = Style { color: :red, bold: true }
-const soda = Style { color: :numbered(208) }
+const soda = Style { color: :numbered(art.soda_ink) }
 
 pub fn show_meters(trip: Delivery) {
   ui.row(() => {
@@ -67,17 +68,17 @@ fn draw_map(edit frame: Frame, trip: Delivery) {
   frame.append("⌂", plain)
 }
 
-pub fn show_advice(state: App) { ui.label(advice(state), align: :center) }
+pub fn show_advice(app: App) { ui.label(advice(app), align: :center) }
 
-fn advice(state: App) -> Text {
+fn advice(app: App) -> Text {
   shift_keys = "R restart shift   T new shift   Q quit"
-  match (state.screen, state.job) {
+  match (app.screen, app.job) {
     (:briefing, :practice(_)) =>
       "→ set off   ↓ stop   Space jump   B boost   N next order   T shift   Q quit"
     (:briefing, :shift(_)) =>
       "→ set off  ↓ stop  Space jump  B boost  R restart shift  T new shift  Q quit"
-    (:racing, :practice(_)) => advice_on_the_way(state.trip, "P pause   R restart   Q quit")
-    (:racing, :shift(_)) => advice_on_the_way(state.trip, "P pause   Q quit")
+    (:racing, :practice(_)) => advice_on_the_way(app.trip, "P pause   R restart   Q quit")
+    (:racing, :shift(_)) => advice_on_the_way(app.trip, "P pause   Q quit")
     (:paused, :practice(_)) => "P carry on   R start again   N next order   T take a shift   Q quit"
     (:paused, :shift(_)) => "P carry on   N give up this order   {shift_keys}"
     (:ending(_, _) | :receipt(_), :practice(_)) =>

@@ -21,9 +21,9 @@ fn look(route: Route, trip: Delivery, zoom: Int = 1) -> Sight {
   look_at(racing_app(:practice(route), trip), zoom)
 }
 
-fn look_at(state: App, zoom: Int = 1) -> Sight {
+fn look_at(app: App, zoom: Int = 1) -> Sight {
   var frame = Frame.new((80 * zoom, 21 * zoom))
-  draw(edit frame, state)
+  draw(edit frame, app)
   shot = Screenshot(frame)
   (x, hip) = shot.find_pixel(trouser_blue) else panic("the courier is out of sight")
   Sight { shot, zoom, x, y: hip + 2 * zoom }
@@ -138,9 +138,9 @@ test "the roofs and chimneys are drawn just where the courier can stand" {
   route = each(Route.all)
   place = route.town()
   var frame = Frame.new((place.door(), 20))
-  var view = Picture.covering(frame)
-  draw_town(edit view, place, art.palette(route.time_of_day))
-  view.paint(edit frame)
+  var image = Picture.covering(frame)
+  draw_town(edit image, place, art.palette(route.time_of_day))
+  image.paint(edit frame)
 
   shot = Screenshot(frame)
   blank: Color = :numbered(0)
