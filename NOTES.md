@@ -53,8 +53,8 @@ None.
   reaches the game, so it doesn't count as a key between an arrow's bytes.
 
 ### Shifts
-- An alley has a sign just when no plain jump can cross it, even a late one with an empty bottle.
-  Any other alley is cleared by a running jump with either foot on the roof's last six columns.
+- Even a late jump with an empty bottle can't cross an alley that has a sign. Any other alley is
+  cleared by a running jump with either foot on the roof's last six columns.
 - An order that's given up still counts as one of the five, so giving up the fifth ends the shift,
   which may yet be won.
 - N does nothing between the end of a shift's trip and its receipt, so no receipt is skipped.
